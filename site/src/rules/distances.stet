@@ -1,0 +1,57 @@
+// Facts about distances in the plane, for the proofs about walls. None of this is built.
+
+pub spec fn is_at_least(x: Int, y: Int, length: Int) -> Bool { x * x + y * y >= length * length }
+
+// A point that's behind the start of a line only gets further from it along the line.
+pub proof fn far_when_behind(
+  x: Int,
+  y: Int,
+  run: Int,
+  rise: Int,
+  reach: Int,
+  part: Int,
+  whole: Int,
+) {
+  require 0 <= part, 0 <= whole, x * run + y * rise <= 0, is_at_least(x, y, reach)
+  claim is_at_least(whole * x - part * run, whole * y - part * rise, whole * reach)
+
+  mul_nonnegative(part, whole)
+  mul_nonnegative(part * whole, -(x * run + y * rise))
+  mul_monotonic(reach * reach, x * x + y * y, whole * whole)
+  mul_nonnegative(part * part, run * run + rise * rise)
+}
+
+// No point of a line is nearer than the foot of the perpendicular.
+pub proof fn far_when_aside(
+  x: Int,
+  y: Int,
+  run: Int,
+  rise: Int,
+  reach: Int,
+  part: Int,
+  whole: Int,
+) {
+  require run * run + rise * rise > 0
+  require (x * rise - y * run) * (x * rise - y * run) >= reach * reach * (run * run + rise * rise)
+  claim is_at_least(whole * x - part * run, whole * y - part * rise, whole * reach)
+
+  (dx, dy) = (whole * x - part * run, whole * y - part * rise)
+  (aside, span) = (x * rise - y * run, run * run + rise * rise)
+  cauchy_schwarz(dx, dy, rise, -run)
+  prove dx * rise - dy * run == whole * aside
+  mul_monotonic(reach * reach * span, aside * aside, whole * whole)
+  cancel((whole * reach) * (whole * reach), dx * dx + dy * dy, span)
+}
+
+proof fn cauchy_schwarz(x: Int, y: Int, u: Int, v: Int) {
+  claim (x * u + y * v) * (x * u + y * v) <= (x * x + y * y) * (u * u + v * v)
+
+  square_is_nonnegative(x * v - y * u)
+}
+
+proof fn square_is_nonnegative(n: Int) { claim n * n >= 0 }
+
+proof fn cancel(less: Int, more: Int, factor: Int) {
+  require factor > 0, less * factor <= more * factor
+  claim less <= more
+}
