@@ -43,6 +43,39 @@ pub proof fn far_when_aside(
   cancel((whole * reach) * (whole * reach), dx * dx + dy * dy, span)
 }
 
+// The triangle inequality: a nudge of at most `spare` brings a point at most that much nearer.
+pub proof fn far_when_nudged(x: Int, y: Int, dx: Int, dy: Int, reach: Int, spare: Int, whole: Int) {
+  require 0 <= reach, 0 <= spare, 0 <= whole
+  require is_at_least(x, y, whole * (reach + spare)), dx * dx + dy * dy <= spare * spare
+  claim is_at_least(x + whole * dx, y + whole * dy, whole * reach)
+
+  mul_monotonic(dx * dx + dy * dy, spare * spare, whole * whole)
+  if not is_at_least(x + whole * dx, y + whole * dy, whole * reach) {
+    sum_is_short(
+      x + whole * dx,
+      y + whole * dy,
+      whole * reach,
+      -whole * dx,
+      -whole * dy,
+      whole * spare,
+    )
+  }
+}
+
+proof fn sum_is_short(x: Int, y: Int, first: Int, u: Int, v: Int, second: Int) {
+  require 0 <= first, 0 <= second, x * x + y * y < first * first, u * u + v * v <= second * second
+  claim not is_at_least(x + u, y + v, first + second)
+
+  cauchy_schwarz(x, y, u, v)
+  product_grows(x * x + y * y, u * u + v * v, first * first, second * second)
+  roots_keep_order(x * u + y * v, first * second)
+}
+
+proof fn roots_keep_order(less: Int, more: Int) {
+  require 0 <= more, less * less <= more * more
+  claim less <= more
+}
+
 proof fn cauchy_schwarz(x: Int, y: Int, u: Int, v: Int) {
   claim (x * u + y * v) * (x * u + y * v) <= (x * x + y * y) * (u * u + v * v)
 

@@ -62,3 +62,29 @@ proof fn clearing_is_far_at(wall: Wall, center: Point, radius: Length, part: Int
     distances.far_when_aside(x, y, run, rise, reach, part, whole)
   }
 }
+
+pub proof fn stays_out_nearby(
+  wall: Wall,
+  center: Point,
+  radius: Length,
+  spare: Length,
+  nearby: Point,
+) {
+  require stays_out(wall, center, radius + spare), nearby.is_within(spare, center)
+  claim stays_out(wall, nearby, radius)
+
+  prove every whole: Int, part: Int {
+    if 0 <= part <= whole { is_far_at(wall, nearby, wall.radius + radius, part, whole) }
+  } by {
+    prove is_far_at(wall, center, wall.radius + radius + spare, part, whole)
+    distances.far_when_nudged(
+      whole * (center.x - wall.from.x) - part * (wall.to.x - wall.from.x),
+      whole * (center.y - wall.from.y) - part * (wall.to.y - wall.from.y),
+      nearby.x - center.x,
+      nearby.y - center.y,
+      wall.radius + radius,
+      spare,
+      whole,
+    )
+  }
+}
