@@ -1,0 +1,81 @@
+// What the course does to a rolling ball. These work in floats, and only propose where it goes
+// next. rolling.stet decides whether it may.
+import ./layout { Layout, Slope, ball_radius }
+import ./paper
+import ./vector { Vector }
+import ./wall { Wall }
+
+// Speeds are in units a second, and the friction and the pull take or add that much each second.
+const paper_friction = 1400.0
+const sand_friction = 13_000.0
+const steepest_pull = 7000.0
+const drag = 0.4
+const bounciness = 0.82
+
+// The paper grips a crawling ball harder. Without that, it would creep for ages wherever a slope's
+// pull just matches the friction.
+const crawl = 60.0
+const grip = 1.5
+
+// A bounce leaves this gap, so that rounding can't put the ball back in the wall.
+const slack = 2.0
+
+pub data Ball { position: Vector, velocity: Vector }
+
+// Slopes pull the ball, and friction slows it, to a stop if it can.
+pub fn Ball.coast(edit self, plan: Layout, seconds: F64) {
+  var downhill = Vector {}
+  for slope in plan.slopes { downhill += pull(slope, @position) }
+  @velocity += downhill * seconds
+
+  here = @position.point()
+  friction = if plan.sand.any(it => it.covers(here)) { sand_friction } else { paper_friction }
+  speed = @velocity.length()
+  is_held = speed < crawl and downhill.length() < friction * grip
+  slowed = if is_held { 0.0 } else { max(0.0, speed - (friction + drag * speed) * seconds) }
+  @velocity = @velocity.with_length(slowed)
+  @position += @velocity * seconds
+}
+
+// A slope is level at its center and its rim, and steepest halfway between them.
+pub fn steepness(fraction_of_radius: F64) -> F64 {
+  max(0.0, 4.0 * fraction_of_radius * (1.0 - fraction_of_radius))
+}
+
+// This points downhill. The ink is drawn from it too.
+pub fn pull(slope: Slope, position: Vector) -> Vector {
+  outward = position - Vector.of(slope.area.center)
+  strength = steepest_pull * steepness(outward.length() / F64(slope.area.radius))
+  outward.with_length(if slope.relief == :hill { strength } else { -strength })
+}
+
+// Bounces the ball off any wall or edge that it has run into, and returns how hard it hit.
+pub fn Ball.collide(edit self, walls: [Wall]) -> F64 {
+  var impact = 0.0
+  for barrier in walls {
+    outward = @position - nearest_on_spine(barrier, @position)
+    overlap = F64(barrier.radius + ball_radius) + slack - outward.length()
+    if overlap > 0.0 { impact = max(impact, @rebound(outward.with_length(overlap))) }
+  }
+
+  impact = max(impact, @rebound(Vector { x: back_onto_paper(@position.x, paper.width) }))
+  max(impact, @rebound(Vector { y: back_onto_paper(@position.y, paper.height) }))
+}
+
+fn back_onto_paper(at: F64, extent: Int) -> F64 {
+  at.clamp(F64(ball_radius), F64(extent - ball_radius)) - at
+}
+
+fn Ball.rebound(edit self, push: Vector) -> F64 {
+  normal = push.with_length(1.0)
+  impact = max(0.0, -@velocity.dot(normal))
+  @position += push
+  @velocity += normal * (impact * (1.0 + bounciness))
+  impact
+}
+
+fn nearest_on_spine(barrier: Wall, position: Vector) -> Vector {
+  (start, spine) = (Vector.of(barrier.from), Vector.between(barrier.from, barrier.to))
+  if barrier.from == barrier.to { return start }
+  start + spine * ((position - start).dot(spine) / spine.dot(spine)).clamp(0.0, 1.0)
+}

@@ -1,0 +1,68 @@
+// A putt is worked out whole when it's struck, and the page then plays it back.
+import ./forces { Ball }
+import ./layout { Layout, ball_radius, hole_radius }
+import ./paper { Point }
+import ./vector { Vector }
+
+pub const ticks_a_second = 120
+
+const tick_seconds = 1.0 / F64(ticks_a_second)
+const most_ticks = 12 * ticks_a_second
+const speed_for_each_percent = 125.0
+const fastest_drop = 6000.0
+const softest_knock = 250.0
+
+// In tenths of a degree, clockwise from the right.
+pub type Bearing = Int where 0 <= it < 3600
+pub type Power = Int where 1 <= it <= 100
+pub data Shot { bearing: Bearing, power: Power }
+
+pub fn Shot.toward(direction: Vector, power: Power) -> Shot {
+  tenths = (direction.angle().to_degrees() * 10.0).round().to_int_clamped(-1800, 1800)
+  Shot { bearing: tenths.floor_mod(3600), power }
+}
+
+pub fn Shot.direction(self) -> Vector { Vector.at_angle((F64(@bearing) / 10.0).to_radians()) }
+
+pub data Knock { tick: Int, speed: Int }
+
+// The track has the ball's place at each tick, from where it lay to where it stopped.
+pub data Roll { track: List<Point>, knocks: List<Knock> } where track.size > 0
+
+pub fn Roll.end(self) -> Point { @track[@track.size - 1] }
+
+pub fn roll(plan: Layout, start: Point, shot: Shot) -> Roll {
+  claim result.track[0] == start
+  claim if plan.has_room(start, ball_radius) {
+    every place in result.track { plan.has_room(place, ball_radius) }
+  }
+
+  // Each step is too short to hop a wall.
+  claim every i in 1..result.track.size {
+    result.track[i].is_within(ball_radius, result.track[i - 1])
+  }
+
+  speed = F64(shot.power) * speed_for_each_percent
+  var ball = Ball { position: Vector.of(start), velocity: shot.direction() * speed }
+  var track: List<Point> = [start], knocks = List<Knock>()
+  for tick in 1..=most_ticks {
+    here = track[track.size - 1]
+    if has_finished(plan, here, ball.velocity.length()) { break }
+    ball.coast(plan, tick_seconds)
+    impact = ball.collide(plan.walls)
+    if impact > softest_knock { knocks.push(Knock { tick, speed: impact.to_int_clamped() }) }
+
+    // In a tight corner, one wall can push the ball into another. It then waits for a tick.
+    next = ball.position.point()
+    may_move = next.is_within(ball_radius, here) and plan.has_room(next, ball_radius)
+    if not may_move { ball.position = Vector.of(here) }
+    track.push(if may_move { next } else { here })
+  }
+
+  Roll { track, knocks }
+}
+
+// A ball that's too fast skips over the hole.
+fn has_finished(plan: Layout, place: Point, speed: F64) -> Bool {
+  speed == 0.0 or (speed <= fastest_drop and place.is_within(hole_radius, plan.hole))
+}

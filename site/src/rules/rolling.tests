@@ -1,0 +1,82 @@
+import ./designer { RoundNumber, Sheet }
+import ./layout { Disc, Relief, Slope }
+import ./samples { at, lawn, wall_between }
+
+fn putt_right(plan: Layout, power: Power) -> Roll {
+  roll(plan, plan.tee, Shot { bearing: 0, power })
+}
+
+// With friction f and drag k, a ball at speed v goes v/k - f/k² × ln(1 + kv/f).
+test "a putt on bare paper goes straight, as far as friction allows" {
+  (power, distance) = each((10, 453), (40, 4736), (60, 8730))
+  rolled = putt_right(lawn(), power)
+  expect rolled.track.all(it => it.y == 4000) and rolled.knocks.is_empty()
+  expect (rolled.end().x - 1000 - distance).abs() < 50
+}
+
+test "a wall sends the ball back" {
+  rolled = putt_right(lawn([wall_between(at(4000, 0), at(4000, 8000))]), 40)
+  expect rolled.track.map(it => it.x).max() == 4000 - 60 - 120 - 2
+  expect rolled.knocks.size == 1 and rolled.end().x < 3000
+}
+
+test "a slanted wall turns the ball" {
+  rolled = putt_right(lawn([wall_between(at(2000, 3000), at(4000, 5000))]), 40)
+  expect rolled.end().y > 6000 and rolled.end().x < 3200
+}
+
+test "the paper's edge sends the ball back" {
+  rolled = roll(lawn(), lawn().tee, Shot { bearing: 1800, power: 40 })
+  expect rolled.track.map(it => it.x).min() == 120 and rolled.end().x > 2000
+}
+
+test "a hill turns the ball away, and a hollow draws it in" {
+  relief = each(Relief.hill, Relief.hollow)
+  below_the_line = Slope { area: Disc { center: at(3000, 4500), radius: 1000 }, relief }
+  end = putt_right(Layout { ..lawn(), slopes: [below_the_line] }, 40).end()
+  expect if relief == :hill { end.y < 3500 } else { end.y > 4500 }
+}
+
+test "sand stops a ball that would have gone well past it" {
+  bunker = Disc { center: at(3000, 4000), radius: 500 }
+  expect bunker.covers(putt_right(Layout { ..lawn(), sand: [bunker] }, 40).end())
+}
+
+test "a gentle putt drops, and a fierce one skips over the hole" {
+  plan = Layout { ..lawn(), hole: at(2000, 4000) }
+  expect putt_right(plan, 40).end().is_within(hole_radius, plan.hole)
+  expect putt_right(plan, 60).end().x > 9000
+}
+
+test "the ball can be played out of a tight wedge" {
+  plan = lawn([
+    wall_between(at(2000, 3400), at(6000, 4000)),
+    wall_between(at(2000, 4500), at(6000, 4000)),
+  ])
+  wedged = putt_right(plan, each(30..40)).end()
+  expect roll(plan, wedged, Shot { bearing: 1800, power: 25 }).end().x < wedged.x - 1500
+}
+
+test "on a real course the ball stops by itself" (
+  round: RoundNumber,
+  sheet: Sheet,
+  shots: [Shot; 5],
+) {
+  plan = designer.design(round, sheet).plan
+  var lie = plan.tee
+  for shot in shots {
+    rolled = roll(plan, lie, shot)
+    expect rolled.track.size < most_ticks
+    lie = rolled.end()
+  }
+}
+
+test "the ball doesn't creep where a hill's pull just matches the friction" {
+  plan = designer.design(285, :dispatch).plan
+  var lie = plan.tee
+  for (bearing, power) in [(1400, 2), (315, 9), (1440, 69), (0, 3), (1861, 72)] {
+    rolled = roll(plan, lie, Shot { bearing, power })
+    expect rolled.track.size < 5 * ticks_a_second
+    lie = rolled.end()
+  }
+}
