@@ -1,6 +1,6 @@
 // A putt is worked out whole when it's struck, and the page then plays it back.
 import ./forces { Ball }
-import ./layout { Layout, ball_radius, hole_radius }
+import ./layout { Layout, ball_fits, ball_radius, hole_radius }
 import ./paper { Point }
 import ./vector { Vector }
 
@@ -33,8 +33,8 @@ pub fn Roll.end(self) -> Point { @track[@track.size - 1] }
 
 pub fn roll(plan: Layout, start: Point, shot: Shot) -> Roll {
   claim result.track[0] == start
-  claim if plan.has_room(start, ball_radius) {
-    every place in result.track { plan.has_room(place, ball_radius) }
+  claim if ball_fits(plan, start) {
+    every place in result.track { ball_fits(plan, place) }
   }
 
   // Each step is too short to hop a wall.
@@ -52,14 +52,23 @@ pub fn roll(plan: Layout, start: Point, shot: Shot) -> Roll {
     impact = ball.collide(plan.walls)
     if impact > softest_knock { knocks.push(Knock { tick, speed: impact.to_int_clamped() }) }
 
-    // In a tight corner, one wall can push the ball into another. It then waits for a tick.
-    next = ball.position.point()
-    may_move = next.is_within(ball_radius, here) and plan.has_room(next, ball_radius)
-    if not may_move { ball.position = Vector.of(here) }
-    track.push(if may_move { next } else { here })
+    next = step(plan, here, ball.position.point())
+    if next != ball.position.point() { ball.position = Vector.of(next) }
+    track.push(next)
   }
 
   Roll { track, knocks }
+}
+
+// In a tight corner, one wall can push the ball into another. It then stays put for a tick.
+fn step(plan: Layout, here: Point, proposed: Point) -> Point {
+  claim result == here or ball_fits(plan, result)
+  claim result.is_within(ball_radius, here)
+
+  if not proposed.is_within(ball_radius, here) { return here }
+  if not plan.has_room(proposed, ball_radius) { return here }
+  proof layout.ball_fits_nearby(plan, proposed, 0, proposed)
+  proposed
 }
 
 // A ball that's too fast skips over the hole.

@@ -1,6 +1,7 @@
 // Small layouts that are simple enough to work out by hand.
 import ./layout { Layout }
 import ./paper { Across, Down, Point }
+import ./pencil { Mark, Subject }
 import ./wall { Wall }
 
 pub fn at(x: Across, y: Down) -> Point { Point { x, y } }
@@ -9,4 +10,10 @@ pub fn wall_between(from: Point, to: Point) -> Wall { Wall { from, to, radius: 6
 
 pub fn lawn(walls: List<Wall> = []) -> Layout {
   Layout { tee: at(1000, 4000), hole: at(11_000, 1000), walls }
+}
+
+pub fn drawn(subject: Subject, from: Point, to: Point, strokes_seen: Size = 0) -> Mark {
+  var mark = Mark { subject, points: [from], strokes_seen }
+  mark.drag_to(to)
+  mark
 }

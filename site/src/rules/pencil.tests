@@ -1,0 +1,29 @@
+import ./samples { at, drawn }
+
+test "a freehand line has the same points however fast it's drawn" {
+  quick = drawn(:wall, at(1000, 1000), at(1200, 1000))
+  var slow = drawn(:wall, at(1000, 1000), at(1000, 1000))
+  for x in 1000..=1200 { slow.drag_to(at(x, 1000)) }
+  expect quick.points.map(it => it.x) == [1000, 1060, 1120, 1180]
+  expect slow == quick
+}
+
+test "a ruled line keeps its ends, and a guess at the hole follows the hand" {
+  var ruled = drawn(:ruled_line, at(0, 0), at(500, 900))
+  ruled.drag_to(at(700, 100))
+  expect ruled.points == [at(0, 0), at(700, 100)]
+  expect drawn(:hole, at(0, 0), at(500, 900)).points == [at(500, 900)]
+}
+
+test "a second guess at the hole replaces the first, and nothing else" {
+  line = drawn(:wall, at(0, 0), at(500, 0))
+  (first, second) = (drawn(:hole, at(1, 1), at(1, 1)), drawn(:hole, at(2, 2), at(2, 2)))
+  expect with_mark([first], line) == [first, line]
+  expect with_mark([first, line], second) == [line, second]
+}
+
+test "the eraser takes what it crosses, even in one quick swipe" {
+  crossed = drawn(:ruled_line, at(1000, 2000), at(9000, 2000))
+  missed = drawn(:wall, at(5300, 0), at(5300, 4000))
+  expect erased([crossed, missed], at(5000, 500), at(5000, 3500)) == [missed]
+}
