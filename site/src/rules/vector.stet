@@ -18,6 +18,9 @@ pub fn Vector.toward(self, other: Vector, fraction: F64) -> Vector {
   self + (other - self) * fraction
 }
 
+// A quarter turn clockwise.
+pub fn Vector.turned(self) -> Vector { Vector { x: -@y, y: @x } }
+
 // A vector of zero has no direction, and stays zero.
 pub fn Vector.with_length(self, length: F64) -> Vector {
   if @length() == 0.0 { self } else { self * (length / @length()) }
