@@ -1,16 +1,38 @@
-import browser
-import ./picture/drawing { Frame }
-import ./picture/ink
-import ./picture/texture
-import ./rules/designer
+import ./game
+import ./hand
+import ./sheet { SheetOfPaper }
 
-fn show_course(canvas: HTMLCanvasElement) {
-  pen = canvas.get_context("2d") else return
-  drawing.fit(pen, Frame { width: 1200, height: 800 })
-  texture.draw(pen, texture.toast)
-  ink.draw(pen, designer.design(1, :cipher).plan)
+live advice: Text = if hand.aim is some(shot) {
+  "Power {shot.power}%"
+} else if game.phase is :rolling(_) {
+  "The paper browns where the ball goes…"
+} else {
+  "Drag back anywhere on the paper, and let go to putt."
 }
 
 view Page() {
-  <canvas id="sheet" role="img" aria-label="The course" on.mount={show_course(element)}></canvas>
+  <main class="dark desk">
+    <header>
+      <h1>"Golf in " <em>"Invisible Ink"</em></h1>
+      <dl class="tally">
+        <div><dt>"Par"</dt><dd id="par">"{game.hole.course.par()}"</dd></div>
+        <div><dt>"Strokes"</dt><dd id="strokes">"{game.hole.strokes()}"</dd></div>
+      </dl>
+    </header>
+    <div class="blotter">
+      <div class="tray">
+        <SheetOfPaper/>
+        if game.hole.strokes() == 0 and hand.aim is none { <Invitation/> }
+      </div>
+    </div>
+    <footer><p id="advice" role="status">{@advice}</p></footer>
+  </main>
+}
+
+view Invitation() {
+  <div class="invitation">
+    <h2>"This sheet isn’t blank."</h2>
+    <p>"A golf course is drawn on it in lemon juice, and your brass ball is warm."</p>
+    <p>"Drag back anywhere, and let go to putt."</p>
+  </div>
 }

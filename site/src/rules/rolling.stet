@@ -29,6 +29,7 @@ pub data Knock { tick: Int, speed: Int }
 // The track has the ball's place at each tick, from where it lay to where it stopped.
 pub data Roll { track: List<Point>, knocks: List<Knock> } where track.size > 0
 
+pub fn Roll.last_tick(self) -> Int { @track.size - 1 }
 pub fn Roll.end(self) -> Point { @track[@track.size - 1] }
 
 pub fn roll(plan: Layout, start: Point, shot: Shot) -> Roll {

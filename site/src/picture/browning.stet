@@ -1,0 +1,54 @@
+// A sheet that browns. The whole course is drawn once, off the screen, and shows only through a
+// mask of where the heat has been. So a sliver can't differ from the finished sheet.
+import browser
+import ../rules/layout { Layout }
+import ../rules/rolling { Roll }
+import ../rules/vector { Vector }
+import ../rules/warmth
+import ./drawing { Frame, Pen }
+import ./ink
+import ./texture
+
+// The mask has the heat of `rolls_done` whole putts, and `ticks_done` of the next.
+pub type Browning { blank: Pen, inked: Pen, mask: Pen, rolls_done: Int = 0, ticks_done: Int = 0 }
+
+pub fn Browning.new(plan: Layout, frame: Frame) -> Browning {
+  (blank, inked) = (drawing.new_layer(frame), drawing.new_layer(frame))
+  texture.draw(blank, texture.cream)
+  texture.draw(inked, texture.toast)
+  ink.draw(inked, plan)
+  Browning { blank, inked, mask: drawing.new_layer(frame) }
+}
+
+// Adds the heat of these putts. If the last is still rolling, `tick` is how far it has got.
+pub fn Browning.catch_up(edit self, rolls: [Roll], tick: Int?) {
+  while rolls.get(@rolls_done) is some(rolled) {
+    if @rolls_done == rolls.size - 1 and tick is some(reached) { return @follow(rolled, reached) }
+    @follow(rolled, rolled.last_tick())
+    @rolls_done += 1
+    @ticks_done = 0
+  }
+}
+
+fn Browning.follow(edit self, rolled: Roll, reached: Int) {
+  for tick in @ticks_done + 1..=reached {
+    warmed = warmth.scorch(rolled, tick)
+    center = Vector.of(warmed.center)
+
+    // The radius wavers with the place, which gives the track a singed edge.
+    waver =
+      (center.x / 130.0).sin() * (center.y / 170.0).cos() + ((center.x + center.y) / 310.0).sin()
+    radius = F64(warmed.radius) * (0.94 + 0.03 * waver)
+    drawing.wash(@mask, center, radius, [
+      (0.6, "rgb(0 0 0 / 0.7)"), (0.8, "rgb(0 0 0 / 0.14)"), (1.0, "transparent"),
+    ])
+  }
+
+  @ticks_done = reached
+}
+
+pub fn Browning.draw(self, pen: Pen) {
+  drawing.blend(pen, @mask, :copy_value)
+  drawing.blend(pen, @inked, :source_in)
+  drawing.blend(pen, @blank, :destination_over)
+}

@@ -1,0 +1,61 @@
+// A player's hands and eyes, for page tests. Places are in the paper's units.
+import test_tabs { BrowserTab, TestColor, becomes_true, css, open_tab }
+import ./rules/designer
+import ./rules/paper { Point }
+import ./rules/rolling { Shot }
+import ./rules/vector { Vector }
+
+// The first sheet of the round that `begin` opens.
+pub const first_course = designer.design(1, :note)
+
+pub fn begin() -> BrowserTab {
+  tab = open_tab("/?round=1")
+  tab.set_frame_rate(4)
+  tab
+}
+
+pub fn on_screen(tab: BrowserTab, place: Vector) -> (F64, F64) {
+  box = tab.bounding_box(css("#sheet"))
+  (x, y) = (place.x / 12_000.0, place.y / 8000.0)
+  if box.height > box.width { return ((1.0 - y) * box.width, x * box.height) }
+  (x * box.width, y * box.height)
+}
+
+pub fn point_at(tab: BrowserTab, place: Vector) {
+  (x, y) = on_screen(tab, place)
+  tab.point_at(css("#sheet"), x, y)
+}
+
+pub fn color_at(tab: BrowserTab, place: Point) -> TestColor {
+  (x, y) = on_screen(tab, Vector.of(place))
+  tab.color_at(css("#sheet"), x, y)
+}
+
+pub type Look = blank | browned | inked | other
+
+pub fn look_at(tab: BrowserTab, place: Point) -> Look {
+  color = color_at(tab, place)
+  if color.r > 225 and color.b > 185 { return :blank }
+  if color.r > 170 and color.g > 110 and color.b < 150 { return :browned }
+  if color.r > color.b + 15 and color.g < 90 { :inked } else { :other }
+}
+
+pub fn pull_back(tab: BrowserTab, shot: Shot) {
+  middle = Vector { x: 6000.0, y: 4000.0 }
+  point_at(tab, middle)
+  tab.pointer_down()
+  point_at(tab, middle - shot.direction() * (200.0 + 28.0 * F64(shot.power)))
+}
+
+pub fn wait_for_ball(tab: BrowserTab) {
+  expect becomes_true(20s, () => not advice(tab).ends_with("…"))
+}
+
+pub fn putt(tab: BrowserTab, shot: Shot) {
+  pull_back(tab, shot)
+  tab.pointer_up()
+  wait_for_ball(tab)
+}
+
+pub fn strokes(tab: BrowserTab) -> Text { tab.texts(css("#strokes")).join("") }
+pub fn advice(tab: BrowserTab) -> Text { tab.texts(css("#advice")).join("") }

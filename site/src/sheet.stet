@@ -1,0 +1,86 @@
+// The canvas, which is painted again whenever the game or the player's hand changes.
+import browser
+import ./game
+import ./hand
+import ./picture/browning { Browning }
+import ./picture/drawing { Frame, Pen }
+import ./picture/pieces
+import ./rules/vector { Vector }
+
+const finest_pixel_ratio = 2.0
+
+pub view SheetOfPaper() {
+  var screen: Pen? = none
+  var frame = Frame { width: 0, height: 0 }
+  var layers: Browning? = none
+
+  fn measure(canvas: HTMLCanvasElement) {
+    @screen = canvas.get_context("2d")
+    @frame = frame_for(canvas)
+    ResizeObserver(_ => @frame = frame_for(canvas)).observe(canvas)
+  }
+
+  task repaint {
+    run while @frame.width > 0 and @frame.height > 0
+    restart on @frame, game.phase, hand.aim
+
+    pen = @screen else return
+    if @layers is none or drawing.frame_of(pen) != @frame {
+      drawing.fit(pen, @frame)
+      @layers = Browning(game.hole.course.plan, @frame)
+    }
+
+    if edit @layers is some(sheet) { paint(pen, edit sheet) }
+  }
+
+  <canvas
+    id="sheet"
+    role="img"
+    aria-label="The sheet of paper"
+    on.mount={measure(element)}
+    on.pointerdown={hand.press(event)}
+    on.pointermove={hand.move(event)}
+    on.pointerup={hand.release(event)}
+    on.pointercancel={hand.interrupt(event)}
+  ></canvas>
+}
+
+fn frame_for(canvas: HTMLCanvasElement) -> Frame {
+  ratio = min(window.device_pixel_ratio, finest_pixel_ratio)
+  Frame {
+    width: (F64(canvas.client_width) * ratio).to_int_clamped(),
+    height: (F64(canvas.client_height) * ratio).to_int_clamped(),
+  }
+}
+
+fn paint(pen: Pen, edit sheet: Browning) {
+  sheet.catch_up(game.hole.rolls, if game.phase is :rolling(tick) { some(tick) } else { none })
+  sheet.draw(pen)
+  pieces.draw_tee(pen, game.hole.course.plan.tee)
+  paint_tracks(pen)
+  paint_ball(pen)
+}
+
+// A putt that's still rolling is drawn only as far as the ball.
+fn paint_tracks(pen: Pen) {
+  for i, rolled in game.hole.rolls {
+    if i == game.hole.strokes() - 1 and game.phase is :rolling(tick) {
+      pieces.draw_track(pen, rolled.track[..=tick])
+      pieces.draw_embers(pen, rolled.track[..=tick])
+    } else {
+      pieces.draw_track(pen, rolled.track)
+    }
+  }
+}
+
+fn paint_ball(pen: Pen) {
+  match game.phase {
+    :at_rest => {
+      if hand.aim is some(shot) { pieces.draw_aim(pen, game.hole.ball(), shot) }
+      pieces.draw_ball(pen, Vector.of(game.hole.ball()))
+    }
+    :rolling(tick) => if game.hole.rolls.last() is some(rolled) {
+      pieces.draw_ball(pen, Vector.of(rolled.track[tick]))
+    }
+  }
+}

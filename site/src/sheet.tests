@@ -1,0 +1,53 @@
+import test_tabs { BrowserTab, css, wait }
+import ./player { first_course, look_at }
+import ./rules/rolling { Shot }
+import ./rules/samples { at }
+
+with test_tabs
+
+// The tee is at (11100, 7100). This goes left, and comes back off a wall at about x = 8435.
+const at_the_wall = Shot { bearing: 1800, power: 32 }
+
+test "the course arrives blank, apart from the tee" {
+  tab = player.begin()
+  plan = first_course.plan
+  hidden = plan.arrows + plan.slopes.map(it => it.area.center) + [plan.hole, at(8435, 7100)]
+  for place in hidden { expect look_at(tab, place) == :blank }
+  expect look_at(tab, plan.tee) != :blank
+}
+
+fn expect_just_the_sliver(tab: BrowserTab) {
+  expect look_at(tab, at(10_300, 7250)) == :browned
+  expect look_at(tab, at(8460, 7100)) == :inked
+  expect look_at(tab, at(10_300, 6500)) == :blank
+  expect look_at(tab, at(8420, 6300)) == :blank
+  expect look_at(tab, first_course.plan.hole) == :blank
+}
+
+test "a putt browns its track, and shows only the part of a wall that it met" {
+  tab = player.begin()
+  player.putt(tab, at_the_wall)
+  expect_just_the_sliver(tab)
+}
+
+test "the paper ahead of a rolling ball is still blank" {
+  tab = player.begin()
+  tab.set_frame_rate(30)
+  player.pull_back(tab, at_the_wall)
+  tab.pointer_up()
+  wait(400ms)
+  expect look_at(tab, at(10_750, 7250)) == :browned
+  expect look_at(tab, at(8900, 7100)) == :blank and look_at(tab, at(8460, 7100)) == :blank
+}
+
+test "on a phone the sheet is turned on end, before or after a putt" {
+  is_turned_first = each(true, false)
+  tab = player.begin()
+  if is_turned_first { tab.resize(390, 800, pixel_ratio: 2.0) }
+  player.putt(tab, at_the_wall)
+  tab.resize(390, 800, pixel_ratio: 2.0)
+  wait(1s)
+  box = tab.bounding_box(css("#sheet"))
+  expect box.height > box.width and not tab.overflows_horizontally(css("html"))
+  expect_just_the_sliver(tab)
+}
