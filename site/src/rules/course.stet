@@ -44,5 +44,5 @@ fn is_passage(plan: Layout, way: [Point]) -> Bool {
     and way.all(waypoint => plan.has_room(waypoint, clearance))
 }
 
-// Two strokes to explore, one to hole out, and one for each half a sheet's width of the way.
-pub fn Course.par(self) -> Int { 3 + @way.size * stride / (paper.width / 2) }
+// Three strokes to explore, one to hole out, and one for each half a sheet's width of the way.
+pub fn Course.par(self) -> Int { 4 + @way.size * stride / (paper.width / 2) }

@@ -14,7 +14,7 @@ test "an open sheet is accepted, with the shortest way" {
 
   // It's 50 strides across and 15 up, and the last isn't needed.
   expect course.way.size == 65
-  expect course.par() == 5
+  expect course.par() == 6
 }
 
 test "a wide gate is accepted, and the way goes through it" {

@@ -1,3 +1,5 @@
+import ./caddie
+
 test "a round's number always gives the same course" (round: RoundNumber, sheet: Sheet) {
   expect design(round, sheet) == design(round, sheet)
 }
@@ -27,4 +29,11 @@ test "some proposals really are rejected, and some accepted" {
   }
 
   expect 10 < accepted < 40
+}
+
+// A passage says nothing about slopes or sand, so this plays the holes.
+test "someone who can see the course beats par" {
+  set_time_limit(120s)
+  hole = design(each(1, 2, 3, 4, 5000, 9999), Sheet.all[each(0..6)])
+  expect caddie.route(hole).size < hole.par()
 }
