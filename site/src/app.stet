@@ -1,13 +1,16 @@
 import ./game
 import ./hand
 import ./sheet { SheetOfPaper }
+import ./toolbar { Toolbar }
+
+live is_untouched = game.hole.strokes() == 0 and hand.marks.is_empty() and hand.aim is none
 
 live advice: Text = if hand.aim is some(shot) {
   "Power {shot.power}%"
 } else if game.phase is :rolling(_) {
   "The paper browns where the ball goes…"
 } else {
-  "Drag back anywhere on the paper, and let go to putt."
+  hand.tool.advice
 }
 
 view Page() {
@@ -22,10 +25,10 @@ view Page() {
     <div class="blotter">
       <div class="tray">
         <SheetOfPaper/>
-        if game.hole.strokes() == 0 and hand.aim is none { <Invitation/> }
+        if @is_untouched and hand.tool == :putter { <Invitation/> }
       </div>
     </div>
-    <footer><p id="advice" role="status">{@advice}</p></footer>
+    <footer><p id="advice" role="status">{@advice}</p><Toolbar/></footer>
   </main>
 }
 

@@ -1,5 +1,7 @@
 // The hole that's being played, and how far the page has got with showing it.
+import extra/undo
 import ./rules/designer
+import ./rules/pencil { Mark }
 import ./rules/play { Play }
 import ./rules/rolling { Roll, Shot }
 
@@ -8,7 +10,24 @@ pub type Phase = at_rest | rolling(tick: Int)
 pub var hole = Play(designer.design(1, :note))
 pub var phase = Phase.at_rest
 
+// Only the pencil can be undone. A stroke is never taken back.
+var pencil_history = undo.History<List<Mark>>.new(max_steps: 100)
+
 pub live is_players_turn = @phase == :at_rest and not @hole.is_holed()
+pub live can_undo = @is_players_turn and @pencil_history.can_undo()
+
+pub fn set_marks(marks: List<Mark>) {
+  if not @is_players_turn or marks == @hole.marks { return }
+  @pencil_history.record(@hole.marks)
+  @hole.set_marks(marks)
+}
+
+pub fn undo_mark() {
+  if not @can_undo { return }
+  var marks = copy @hole.marks
+  @pencil_history.undo(edit marks)
+  @hole.set_marks(marks)
+}
 
 pub action putt(shot: Shot) {
   skip if running

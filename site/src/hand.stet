@@ -1,6 +1,8 @@
-// What the player is doing with the pointer.
+// The tool that the player holds, and the gesture that they're making with it. Nothing reaches the
+// game until a gesture is finished, so one that's interrupted leaves no trace.
 import ./game
-import ./rules/paper
+import ./rules/paper { Point }
+import ./rules/pencil { Mark, Subject }
 import ./rules/rolling { Power, Shot }
 import ./rules/vector { Vector }
 
@@ -8,16 +10,82 @@ import ./rules/vector { Vector }
 const slack = 200.0
 const pull_for_each_percent = 28.0
 
-// Only the pointer that began a drag can move it or end it.
-type Drag { pointer: Int, from: Vector, to: Vector }
+pub table Tool | label: Str | advice: Str {
+  putter       | "Putt"     | "Drag back anywhere on the paper, and let go to putt."
+  wall         | "Wall"     | "Draw where you think a wall runs."
+  slope        | "Slope"    | "Shade where you think a hill or a hollow lies."
+  hole         | "Hole"     | "Put a cross where you think the hole is."
+  ruler        | "Ruler"    | "Rule a line along two arrows, and see where they cross."
+  eraser       | "Erase"    | "Rub over a mark to take it away."
+}
 
-var drag: Drag? = none
+pub type Gesture =
+  | aiming(anchor: Vector, shot: Shot?)
+  | marking(Mark)
+  | erasing(eraser: Point, left: List<Mark>)
 
-pub live aim: Shot? = if @drag is some(held) { pulled_back(held.from - held.to) } else { none }
+pub var tool = Tool.putter
+pub var gesture: Gesture? = none
+
+// Only the pointer that began a gesture can move it or end it.
+var pointer: Int? = none
+
+pub live aim: Shot? = if @gesture is some(:aiming(_, shot)) { shot } else { none }
+
+// The marks as they'd be if the gesture ended now.
+pub live marks: List<Mark> = match @gesture {
+  some(:marking(mark)) => pencil.with_mark(game.hole.marks, mark)
+  some(:erasing(_, left)) => left
+  else => game.hole.marks
+}
+
+pub fn pick_up(chosen: Tool) {
+  abandon()
+  @tool = chosen
+}
+
+fn begin(place: Vector) {
+  @gesture = match @tool {
+    :putter => :aiming(place, none)
+    :wall => new_mark(:wall, place)
+    :slope => new_mark(:slope, place)
+    :hole => new_mark(:hole, place)
+    :ruler => new_mark(:ruled_line, place)
+    :eraser => :erasing(place.point(), game.hole.marks)
+  }
+
+  drag_to(place)
+}
+
+fn new_mark(subject: Subject, place: Vector) -> Gesture {
+  :marking(Mark { subject, points: [place.point()], strokes_seen: game.hole.strokes() })
+}
+
+fn drag_to(place: Vector) {
+  match edit @gesture {
+    some(:aiming(anchor, shot)) => shot = pulled_back(anchor - place)
+    some(:marking(mark)) => mark.drag_to(place.point())
+    some(:erasing(eraser, left)) => {
+      left = pencil.erased(left, eraser, place.point())
+      eraser = place.point()
+    }
+    none => {}
+  }
+}
 
 fn pulled_back(pull: Vector) -> Shot? {
   percent = ((pull.length() - slack) / pull_for_each_percent).round().to_int_clamped(0, 100)
   Shot.toward(pull, try Power.of(percent))
+}
+
+fn finish() {
+  if @aim is some(shot) { game.putt(shot) } else { game.set_marks(@marks) }
+  abandon()
+}
+
+pub fn abandon() {
+  @gesture = none
+  @pointer = none
 }
 
 // Where the pointer is, in the paper's units. During a drag that may be off the paper.
@@ -27,34 +95,28 @@ fn place_of(event: PointerEvent) -> Vector {
   Vector { x: x * F64(paper.width), y: y * F64(paper.height) }
 }
 
-fn is_dragging(event: PointerEvent) -> Bool { @drag?.pointer == event.id }
-
 pub fn press(event: PointerEvent) {
-  if event.button != 0 or @drag is not none or not game.is_players_turn { return }
-  @drag = Drag { pointer: event.id, from: place_of(event), to: place_of(event) }
+  if event.button != 0 or @pointer is not none or not game.is_players_turn { return }
+  @pointer = event.id
+  begin(place_of(event))
 }
 
 pub fn move(event: PointerEvent) {
-  if is_dragging(event) and edit @drag is some(held) { held.to = place_of(event) }
+  if @pointer == event.id { drag_to(place_of(event)) }
 }
 
 pub fn release(event: PointerEvent) {
-  if not is_dragging(event) { return }
-  if @aim is some(shot) { game.putt(shot) }
-  let_go()
+  if @pointer == event.id { finish() }
 }
 
 pub fn interrupt(event: PointerEvent) {
-  if is_dragging(event) { let_go() }
+  if @pointer == event.id { abandon() }
 }
 
-// Abandons whatever was under way.
-pub fn let_go() { @drag = none }
-
 // A button that's released in another window is never reported.
-task let_go_on_blur {
+task abandon_on_blur {
   loop {
     await Window.wait_for(["blur"])
-    let_go()
+    abandon()
   }
 }

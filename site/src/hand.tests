@@ -1,5 +1,6 @@
 import test_tabs { css }
-import ./player { strokes }
+import ./player { look_at, strokes }
+import ./rules/samples { at }
 
 with test_tabs
 
@@ -47,4 +48,53 @@ test "a second finger neither steers nor strikes, and an interrupted touch is no
   expect player.advice(tab) == "Power 100%" and strokes(tab) == "0"
   tab.cancel_touch()
   expect player.advice(tab).starts_with("Drag back") and strokes(tab) == "0"
+}
+
+test "each pencil tool leaves a mark, costs nothing and reveals nothing" {
+  tab = player.begin()
+  player.draw(tab, "Wall", at(7000, 6000), at(9000, 6000))
+  player.draw(tab, "Slope", at(1000, 1000), at(2000, 1000))
+  player.draw(tab, "Hole", at(3000, 3000), at(3000, 3000))
+  for place in [at(7500, 6000), at(1500, 1000), at(3000, 3000)] {
+    expect look_at(tab, place) == :penciled
+  }
+
+  expect look_at(tab, at(8415, 6100)) == :blank and strokes(tab) == "0"
+
+  player.draw(tab, "Hole", at(5000, 3000), at(5000, 3000))
+  expect look_at(tab, at(3000, 3000)) == :blank and look_at(tab, at(5000, 3000)) == :penciled
+}
+
+test "the eraser takes one mark, and Undo brings it back" {
+  tab = player.begin()
+  player.draw(tab, "Wall", at(1000, 1000), at(3000, 1000))
+  player.draw(tab, "Wall", at(1000, 2000), at(3000, 2000))
+  player.draw(tab, "Erase", at(2500, 1000), at(2500, 1000))
+  expect look_at(tab, at(1500, 1000)) == :blank and look_at(tab, at(1500, 2000)) == :penciled
+  tab.click("Undo")
+  expect look_at(tab, at(1500, 1000)) == :penciled
+}
+
+test "the ball rolls through a penciled wall, and Undo doesn't take the stroke back" {
+  tab = player.begin()
+  player.draw(tab, "Wall", at(10_600, 6000), at(10_600, 7900))
+  tab.click("Putt")
+  player.putt(tab, gentle)
+  expect look_at(tab, at(10_200, 7250)) == :browned
+  tab.click("Undo")
+  expect tab.is_disabled("Undo") and strokes(tab) == "1"
+  expect look_at(tab, at(10_200, 7250)) == :browned
+}
+
+test "a line that's interrupted, or drawn while the ball rolls, leaves no mark" {
+  tab = player.begin()
+  player.pull_back(tab, gentle)
+  tab.pointer_up()
+  player.draw(tab, "Wall", at(1000, 1000), at(3000, 1000))
+  player.wait_for_ball(tab)
+  tab.finger_down(css("#sheet"), 300.0, 300.0)
+  tab.finger_move(css("#sheet"), 500.0, 300.0)
+  tab.cancel_touch()
+  expect tab.is_disabled("Undo") and look_at(tab, at(1500, 1000)) == :blank
+  expect tab.color_at(css("#sheet"), 400.0, 300.0).r > 225
 }

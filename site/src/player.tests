@@ -31,12 +31,13 @@ pub fn color_at(tab: BrowserTab, place: Point) -> TestColor {
   tab.color_at(css("#sheet"), x, y)
 }
 
-pub type Look = blank | browned | inked | other
+pub type Look = blank | browned | inked | penciled | other
 
 pub fn look_at(tab: BrowserTab, place: Point) -> Look {
   color = color_at(tab, place)
   if color.r > 225 and color.b > 185 { return :blank }
   if color.r > 170 and color.g > 110 and color.b < 150 { return :browned }
+  if 60 < color.r < 170 and color.b > color.r - 20 { return :penciled }
   if color.r > color.b + 15 and color.g < 90 { :inked } else { :other }
 }
 
@@ -55,6 +56,14 @@ pub fn putt(tab: BrowserTab, shot: Shot) {
   pull_back(tab, shot)
   tab.pointer_up()
   wait_for_ball(tab)
+}
+
+pub fn draw(tab: BrowserTab, tool: Str, from: Point, to: Point) {
+  tab.click(tool)
+  point_at(tab, Vector.of(from))
+  tab.pointer_down()
+  point_at(tab, Vector.of(to))
+  tab.pointer_up()
 }
 
 pub fn strokes(tab: BrowserTab) -> Text { tab.texts(css("#strokes")).join("") }

@@ -4,6 +4,7 @@ import ./game
 import ./hand
 import ./picture/browning { Browning }
 import ./picture/drawing { Frame, Pen }
+import ./picture/graphite
 import ./picture/pieces
 import ./rules/vector { Vector }
 
@@ -22,7 +23,7 @@ pub view SheetOfPaper() {
 
   task repaint {
     run while @frame.width > 0 and @frame.height > 0
-    restart on @frame, game.phase, hand.aim
+    restart on @frame, game.phase, game.hole.marks, hand.gesture
 
     pen = @screen else return
     if @layers is none or drawing.frame_of(pen) != @frame {
@@ -58,7 +59,13 @@ fn paint(pen: Pen, edit sheet: Browning) {
   sheet.draw(pen)
   pieces.draw_tee(pen, game.hole.course.plan.tee)
   paint_tracks(pen)
+  paint_marks(pen)
   paint_ball(pen)
+}
+
+fn paint_marks(pen: Pen) {
+  for mark in hand.marks { graphite.draw(pen, mark) }
+  if hand.gesture is some(:erasing(eraser, _)) { graphite.draw_eraser(pen, eraser) }
 }
 
 // A putt that's still rolling is drawn only as far as the ball.

@@ -27,8 +27,10 @@ pub fn Mark.drag_to(edit self, point: Point) {
   }
 }
 
-// There's only one hole, so a new guess at it replaces the last.
+// There's only one hole, so a new guess at it replaces the last. A line that has no length wouldn't
+// show, so it's left out.
 pub fn with_mark(marks: [Mark], mark: Mark) -> List<Mark> {
+  if mark.subject != :hole and mark.points.all(it => it == mark.start()) { return marks }
   marks.filter(it => it.subject != :hole or mark.subject != :hole) + [mark]
 }
 

@@ -27,3 +27,8 @@ test "the eraser takes what it crosses, even in one quick swipe" {
   missed = drawn(:wall, at(5300, 0), at(5300, 4000))
   expect erased([crossed, missed], at(5000, 500), at(5000, 3500)) == [missed]
 }
+
+test "a line with no length isn't kept" {
+  subject = each(Subject.wall, Subject.slope, Subject.ruled_line)
+  expect with_mark([], drawn(subject, at(9, 9), at(9, 9))).is_empty()
+}

@@ -1,0 +1,29 @@
+import icons { Icon }
+import ./game
+import ./hand { Tool }
+
+pub view Toolbar() {
+  <div class="tools" role="group" aria-label="Tools">
+    for tool in Tool.all {
+      <button aria-pressed={hand.tool == tool} on.click={hand.pick_up(tool)}>
+        <ToolIcon tool={tool}/>
+        {tool.label}
+      </button>
+    }
+    <button disabled={not game.can_undo} on.click={game.undo_mark()}>
+      <Icon name={icons.undo_2}/>
+      "Undo"
+    </button>
+  </div>
+}
+
+view ToolIcon(tool: Tool) {
+  match tool {
+    :putter => <Icon name={icons.circle_dot}/>
+    :wall => <Icon name={icons.pencil}/>
+    :slope => <Icon name={icons.mountain}/>
+    :hole => <Icon name={icons.circle_x}/>
+    :ruler => <Icon name={icons.ruler}/>
+    :eraser => <Icon name={icons.eraser}/>
+  }
+}
