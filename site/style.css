@@ -14,9 +14,9 @@ body { background: radial-gradient(ellipse at 35% 30%, #3a2818, #1a120c 75%) fix
 .desk {
   display: grid;
   grid-template:
-    "header" auto
-    "sheet" minmax(15rem, 1fr)
-    "tools" auto / minmax(0, 1fr);
+    "header header" auto
+    "sheet  side" minmax(15rem, 1fr)
+    "tools  side" 4.4rem / minmax(0, 1fr) 18rem;
   gap: 0.75rem 1.5rem;
   height: 100dvh;
   max-width: 190dvh;
@@ -27,6 +27,16 @@ body { background: radial-gradient(ellipse at 35% 30%, #3a2818, #1a120c 75%) fix
 
 .desk > header { grid-area: header; display: flex; align-items: center; gap: 0.25rem 1.5rem; }
 .desk > footer { grid-area: tools; display: grid; justify-items: center; gap: 0.5rem; }
+.desk > aside { grid-area: side; display: flex; flex-direction: column; gap: 1rem; overflow-y: auto; }
+
+aside h2 {
+  margin: 0 0 0.4rem;
+  padding-bottom: 0.3rem;
+  border-bottom: 1px solid #c9984a44;
+  font-size: 1.15rem;
+  font-style: italic;
+  font-weight: 400;
+}
 
 h1 { margin: 0 auto 0 0; font-size: 1.9rem; font-weight: 400; white-space: nowrap; }
 
@@ -95,7 +105,19 @@ h1 em {
 .invitation p + p { color: #27456b; font-style: italic; }
 
 @media (max-width: 56rem), (orientation: portrait) {
-  .desk { gap: 0.5rem; padding: 0.6rem; }
+  .desk {
+    grid-template:
+      "header" auto
+      "sheet" max(100dvh - 12.5rem, 15rem)
+      "tools" 5.2rem
+      "side" auto / minmax(0, 1fr);
+    gap: 0.5rem;
+    height: auto;
+    max-width: none;
+    padding: 0.6rem;
+  }
+
+  .desk > aside { width: min(100%, 34rem); margin: auto; padding: 0.5rem; }
   .desk > header { flex-wrap: wrap; }
   h1 { font-size: 1.4rem; }
   .tally dd { font-size: 1.2rem; }

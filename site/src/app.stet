@@ -1,16 +1,16 @@
 import ./game
 import ./hand
+import ./result
 import ./sheet { SheetOfPaper }
 import ./toolbar { Toolbar }
 
 live is_untouched = game.hole.strokes() == 0 and hand.marks.is_empty() and hand.aim is none
 
-live advice: Text = if hand.aim is some(shot) {
-  "Power {shot.power}%"
-} else if game.phase is :rolling(_) {
-  "The paper browns where the ball goes…"
-} else {
-  hand.tool.advice
+live advice: Text = match game.phase {
+  :at_rest => if hand.aim is some(shot) { "Power {shot.power}%" } else { hand.tool.advice }
+  :rolling(_) => "The paper browns where the ball goes…"
+  :warming(_) => "It’s in! The whole sheet warms…"
+  :revealed => result.headline(game.hole.strokes(), game.hole.course.par())
 }
 
 view Page() {
@@ -29,6 +29,9 @@ view Page() {
       </div>
     </div>
     <footer><p id="advice" role="status">{@advice}</p><Toolbar/></footer>
+    <aside>
+      if game.phase == :revealed { <result.Guesses hole={game.hole}/> }
+    </aside>
   </main>
 }
 

@@ -5,7 +5,10 @@ import ./rules/pencil { Mark }
 import ./rules/play { Play }
 import ./rules/rolling { Roll, Shot }
 
-pub type Phase = at_rest | rolling(tick: Int)
+const warming_seconds = 3.2
+
+// While the whole sheet warms, `progress` goes from 0 to 1.
+pub type Phase = at_rest | rolling(tick: Int) | warming(progress: F64) | revealed
 
 pub var hole = Play(designer.design(1, :note))
 pub var phase = Phase.at_rest
@@ -13,7 +16,7 @@ pub var phase = Phase.at_rest
 // Only the pencil can be undone. A stroke is never taken back.
 var pencil_history = undo.History<List<Mark>>.new(max_steps: 100)
 
-pub live is_players_turn = @phase == :at_rest and not @hole.is_holed()
+pub live is_players_turn = @phase == :at_rest
 pub live can_undo = @is_players_turn and @pencil_history.can_undo()
 
 pub fn set_marks(marks: List<Mark>) {
@@ -35,7 +38,8 @@ pub action putt(shot: Shot) {
   if not @is_players_turn { return }
   @hole.putt(shot)
   await show_roll(copy @hole.rolls[@hole.strokes() - 1])
-  @phase = :at_rest
+  if @hole.is_holed() { await show_warming() }
+  @phase = if @hole.is_holed() { :revealed } else { :at_rest }
 }
 
 fn show_roll(rolled: Roll) {
@@ -44,6 +48,14 @@ fn show_roll(rolled: Roll) {
     @phase = :rolling(tick)
     watch.note_frame(await Window.next_frame())
     tick = (watch.seconds * F64(rolling.ticks_a_second)).to_int_clamped()
+  }
+}
+
+fn show_warming() {
+  var watch = Stopwatch {}
+  while watch.seconds < warming_seconds {
+    @phase = :warming(watch.seconds / warming_seconds)
+    watch.note_frame(await Window.next_frame())
   }
 }
 

@@ -1,5 +1,7 @@
 // A player's hands and eyes, for page tests. Places are in the paper's units.
 import test_tabs { BrowserTab, TestColor, becomes_true, css, open_tab }
+import ./rules/caddie
+import ./rules/course { Course }
 import ./rules/designer
 import ./rules/paper { Point }
 import ./rules/rolling { Shot }
@@ -56,6 +58,11 @@ pub fn putt(tab: BrowserTab, shot: Shot) {
   pull_back(tab, shot)
   tab.pointer_up()
   wait_for_ball(tab)
+}
+
+pub fn hole_out(tab: BrowserTab, hole: Course) {
+  tab.click("Putt")
+  for shot in caddie.route(hole) { putt(tab, shot) }
 }
 
 pub fn draw(tab: BrowserTab, tool: Str, from: Point, to: Point) {

@@ -10,6 +10,9 @@ import ./rules/vector { Vector }
 
 const finest_pixel_ratio = 2.0
 
+// The ball sinks during this first part of the warming.
+const sinking_share = 0.16
+
 pub view SheetOfPaper() {
   var screen: Pen? = none
   var frame = Frame { width: 0, height: 0 }
@@ -56,7 +59,11 @@ fn frame_for(canvas: HTMLCanvasElement) -> Frame {
 
 fn paint(pen: Pen, edit sheet: Browning) {
   sheet.catch_up(game.hole.rolls, if game.phase is :rolling(tick) { some(tick) } else { none })
+  hole = game.hole.course.plan.hole
+  if game.phase is :warming(progress) { sheet.flood(hole, progress) }
+  if game.phase == :revealed { sheet.flood(hole, 1.0) }
   sheet.draw(pen)
+  if game.phase is :warming(progress) { browning.draw_heat_front(pen, hole, progress) }
   pieces.draw_tee(pen, game.hole.course.plan.tee)
   paint_tracks(pen)
   paint_marks(pen)
@@ -64,7 +71,14 @@ fn paint(pen: Pen, edit sheet: Browning) {
 }
 
 fn paint_marks(pen: Pen) {
-  for mark in hand.marks { graphite.draw(pen, mark) }
+  for mark in hand.marks {
+    if game.phase == :revealed {
+      graphite.draw_judged(pen, game.hole, mark)
+    } else {
+      graphite.draw(pen, mark)
+    }
+  }
+
   if hand.gesture is some(:erasing(eraser, _)) { graphite.draw_eraser(pen, eraser) }
 }
 
@@ -89,5 +103,11 @@ fn paint_ball(pen: Pen) {
     :rolling(tick) => if game.hole.rolls.last() is some(rolled) {
       pieces.draw_ball(pen, Vector.of(rolled.track[tick]))
     }
+    :warming(progress) if progress < sinking_share => {
+      sunk = progress / sinking_share
+      place = Vector.of(game.hole.ball()).toward(Vector.of(game.hole.course.plan.hole), sunk.sqrt())
+      pieces.draw_ball(pen, place, scale: 1.0 - sunk * sunk)
+    }
+    :warming(_) | :revealed => {}
   }
 }

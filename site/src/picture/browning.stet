@@ -2,6 +2,7 @@
 // mask of where the heat has been. So a sliver can't differ from the finished sheet.
 import browser
 import ../rules/layout { Layout }
+import ../rules/paper { Point }
 import ../rules/rolling { Roll }
 import ../rules/vector { Vector }
 import ../rules/warmth
@@ -46,6 +47,24 @@ fn Browning.follow(edit self, rolled: Roll, reached: Int) {
 
   @ticks_done = reached
 }
+
+// Heat spreads out from the hole, and has covered the sheet when `progress` is 1.
+pub fn Browning.flood(edit self, hole: Point, progress: F64) {
+  stops = [(0.8, "black"), (0.9, "rgb(0 0 0 / 0.15)"), (1.0, "transparent")]
+  drawing.wash(@mask, Vector.of(hole), flood_radius(progress), stops)
+}
+
+// The front of the spreading heat glows.
+pub fn draw_heat_front(pen: Pen, hole: Point, progress: F64) {
+  (glow, clear) = ("rgb(255 140 30 / 0.4)", "rgb(255 140 30 / 0)")
+  drawing.wash(pen, Vector.of(hole), flood_radius(progress), [
+    (0.6, clear),
+    (0.86, glow),
+    (1.0, clear),
+  ])
+}
+
+fn flood_radius(progress: F64) -> F64 { 1.6 * F64(paper.width) * progress * progress }
 
 pub fn Browning.draw(self, pen: Pen) {
   drawing.blend(pen, @mask, :copy_value)

@@ -1,12 +1,16 @@
 // The player's pencil marks.
 import browser
+import ../rules/judging { Verdict }
 import ../rules/paper { Point }
 import ../rules/pencil { Mark }
+import ../rules/play { Play }
 import ../rules/vector { Vector }
 import ./drawing { Pen, line }
 
 const gray = "rgb(58 62 72 / 0.62)"
 const blue = "rgb(50 100 165 / 0.5)"
+const green = "#1f9d6b"
+const red = "#d01f3c"
 
 pub fn draw(pen: Pen, mark: Mark) {
   match mark.subject {
@@ -17,6 +21,48 @@ pub fn draw(pen: Pen, mark: Mark) {
       line(pen, mark.points.map(it => Vector.of(it)), 18.0, gray)
     })
   }
+}
+
+// Draws a mark in colors that show how close it was.
+pub fn draw_judged(pen: Pen, game: Play, mark: Mark) {
+  match mark.subject {
+    :wall | :slope => draw_verdicts(pen, mark, judging.verdicts(game, mark))
+    :ruled_line => draw(pen, mark)
+    :hole => {
+      draw(pen, mark)
+      if judging.judge_hole(game) is :missed_by(millimeters) {
+        draw_miss(pen, mark.start(), game.course.plan.hole, millimeters)
+      }
+    }
+  }
+}
+
+fn draw_verdicts(pen: Pen, mark: Mark, verdicts: [Verdict]) {
+  for i, verdict in verdicts {
+    piece = [Vector.of(mark.points[max(i - 1, 0)]), Vector.of(mark.points[i])]
+    match verdict {
+      :right => line(pen, piece, 64.0, green)
+      :wrong => drawing.dot(pen, piece[1], 23.0, red)
+      :traced => line(pen, piece, 30.0, "#85817c")
+    }
+  }
+}
+
+// The label goes on the far side from the hole, so that it covers neither.
+fn draw_miss(pen: Pen, guess: Point, hole: Point, millimeters: Int) {
+  drawing.dashed(pen, 1.0, 60.0, () => line(pen, [Vector.of(guess), Vector.of(hole)], 36.0, red))
+  wanted = Vector.of(guess) + Vector.at_angle(Vector.between(hole, guess).angle()) * 760.0
+  place = Vector {
+    x: wanted.x.clamp(500.0, F64(paper.width - 500)),
+    y: wanted.y.clamp(500.0, F64(paper.height - 500)),
+  }
+
+  drawing.upright_at(
+    pen,
+    place,
+    () => line(pen, [Vector { x: -270.0 }, Vector { x: 270.0 }], 340.0, "#fbf5e4"),
+  )
+  drawing.words(pen, "{millimeters} mm", place, 230, "#33363c")
 }
 
 // A second, shakier pass gives the line a pencil's grain.

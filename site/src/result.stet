@@ -1,0 +1,51 @@
+// What's said about a hole once its ball has dropped.
+import ./rules/judging { Finding }
+import ./rules/play { Play }
+
+table name_of_score(over_par: Int) -> Str {
+  -3   => "An albatross"
+  -2   => "An eagle"
+  -1   => "A birdie"
+  0    => "Par"
+  1    => "A bogey"
+  2    => "A double bogey"
+  3    => "A triple bogey"
+  else => "Holed"
+}
+
+pub fn headline(strokes: Int, par: Int) -> Text {
+  if strokes == 1 {
+    "A hole in one!"
+  } else {
+    "{name_of_score(strokes - par)}, in {strokes} strokes."
+  }
+}
+
+fn describe(finding: Finding) -> Text {
+  match finding {
+    :not_guessed => "no guess"
+    :only_traced => "already showing"
+    :share_right(percent) => "{percent}% right"
+    :missed_by(millimeters) => "{millimeters} mm off"
+  }
+}
+
+pub view Guesses(hole: Play) {
+  live report = judging.report(hole)
+
+  <section>
+    <h2>"How close you were"</h2>
+    <dl id="findings">
+      <div><dt>"Walls"</dt><dd>{describe(@report.walls)}</dd></div>
+      <div><dt>"Slopes"</dt><dd>{describe(@report.slopes)}</dd></div>
+      <div><dt>"The hole"</dt><dd>{describe(@report.hole)}</dd></div>
+    </dl>
+    if @report.score() is none {
+      <p>"Next time, pencil a guess onto the blank paper between putts. It costs no strokes."</p>
+    } else {
+      <p>
+        "A solid green line was right, and a dotted red one was wrong. Tracing over browned paper doesn’t count."
+      </p>
+    }
+  </section>
+}

@@ -1,0 +1,57 @@
+import test_tabs { css }
+import ./player { first_course, look_at }
+import ./rules/caddie
+import ./rules/samples { at }
+import ./rules/vector { Vector }
+
+expect headline(1, 5) == "A hole in one!"
+expect headline(4, 5) == "A birdie, in 4 strokes."
+expect headline(6, 5) == "A bogey, in 6 strokes."
+expect headline(12, 5) == "Holed, in 12 strokes."
+
+test "when the ball drops the whole sheet warms, and the ink is where the course has it"
+    with test_tabs {
+  tab = player.begin()
+  player.hole_out(tab, first_course)
+  plan = first_course.plan
+  expect player.advice(tab) == "An albatross, in 2 strokes."
+  expect tab.texts(css("#findings dd")) == ["no guess", "no guess", "no guess"]
+  for corner in [at(30, 30), at(11_970, 30), at(30, 7970), at(11_970, 7970)] {
+    expect look_at(tab, corner) == :browned
+  }
+
+  expect player.color_at(tab, plan.hole).r < 70
+  for wall in plan.walls {
+    expect look_at(tab, Vector.of(wall.from).toward(Vector.of(wall.to), 0.5).point()) == :inked
+  }
+
+  // An arrow's head is solid on its center line, where its tail is notched.
+  for arrow in plan.arrows {
+    ahead = Vector.between(arrow, plan.hole).with_length(1.0)
+    expect look_at(tab, (Vector.of(arrow) + ahead * 245.0).point()) == :inked
+    expect look_at(tab, (Vector.of(arrow) - ahead * 275.0).point()) == :browned
+  }
+}
+
+// The hole is at (4907, 4955), a wall runs down x = 8420, and a hill is centered on (1749, 1011).
+test "the guesses are judged in words and on the sheet" with test_tabs {
+  tab = player.begin()
+  player.draw(tab, "Wall", at(8420, 6000), at(8420, 6570))
+  player.draw(tab, "Wall", at(5500, 6500), at(7270, 6500))
+  player.draw(tab, "Slope", at(1300, 1000), at(2200, 1000))
+  player.draw(tab, "Hole", at(5507, 5755), at(5507, 5755))
+  player.hole_out(tab, first_course)
+  expect tab.texts(css("#findings dd")) == ["25% right", "100% right", "25 mm off"]
+  (right, wrong) = (player.color_at(tab, at(8420, 6300)), player.color_at(tab, at(5500, 6500)))
+  expect right.g > right.r + 40 and wrong.r > wrong.g + 100
+}
+
+test "a line that's drawn along the ball's track earns nothing" with test_tabs {
+  tab = player.begin()
+  shots = caddie.route(first_course)
+  player.putt(tab, shots[0])
+  player.draw(tab, "Wall", at(10_940, 6600), at(10_780, 6100))
+  tab.click("Putt")
+  player.putt(tab, shots[1])
+  expect tab.texts(css("#findings dd")) == ["already showing", "no guess", "no guess"]
+}
