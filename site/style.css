@@ -26,7 +26,7 @@ body { background: radial-gradient(ellipse at 35% 30%, #3a2818, #1a120c 75%) fix
 }
 
 .desk > header { grid-area: header; display: flex; align-items: center; gap: 0.25rem 1.5rem; }
-.desk > footer { grid-area: tools; display: grid; justify-items: center; gap: 0.5rem; }
+.desk > footer { grid-area: tools; display: grid; justify-items: center; align-content: center; gap: 0.4rem; }
 .desk > aside { grid-area: side; display: flex; flex-direction: column; gap: 1rem; overflow-y: auto; }
 
 aside h2 {
@@ -53,6 +53,13 @@ h1 em {
 .tally dd { margin: 0; color: var(--brass); font-size: 1.6rem; font-variant-numeric: lining-nums tabular-nums; }
 
 #advice { margin: 0; color: var(--muted-foreground); font-style: italic; text-align: center; }
+#advice.verdict { color: var(--foreground); font-size: 1.5rem; line-height: 1.15; }
+
+.scorecard { border: 0; background: none; font-size: 0.95rem; font-variant-numeric: lining-nums; }
+.scorecard :is(table, tr, th, td) { height: auto; border: 0; background: none; box-shadow: none; }
+.scorecard :is(th, td) { padding: 0.05rem 0; }
+.scorecard tr:nth-child(7) td { border-top: 1px solid #c9984a44; font-weight: 700; }
+.scorecard .in-play { color: var(--brass); }
 
 /* The tray is as large as fits its space, and is turned on end if that space is tall. */
 .blotter { grid-area: sheet; display: grid; place-items: center; container-type: size; }
@@ -120,5 +127,6 @@ h1 em {
   .desk > aside { width: min(100%, 34rem); margin: auto; padding: 0.5rem; }
   .desk > header { flex-wrap: wrap; }
   h1 { font-size: 1.4rem; }
+  #advice.verdict { font-size: 1.15rem; }
   .tally dd { font-size: 1.2rem; }
 }

@@ -1,6 +1,9 @@
+import icons { Icon }
 import ./game
 import ./hand
 import ./result
+import ./rules/round
+import ./scorecard { Scorecard }
 import ./sheet { SheetOfPaper }
 import ./toolbar { Toolbar }
 
@@ -10,35 +13,70 @@ live advice: Text = match game.phase {
   :at_rest => if hand.aim is some(shot) { "Power {shot.power}%" } else { hand.tool.advice }
   :rolling(_) => "The paper browns where the ball goes…"
   :warming(_) => "It’s in! The whole sheet warms…"
+  :revealed if game.current.is_on_last_sheet() => {
+    total = round.total(game.scores)
+    result.round_headline(total.strokes, total.par)
+  }
   :revealed => result.headline(game.hole.strokes(), game.hole.course.par())
 }
 
 view Page() {
   <main class="dark desk">
-    <header>
-      <h1>"Golf in " <em>"Invisible Ink"</em></h1>
-      <dl class="tally">
-        <div><dt>"Par"</dt><dd id="par">"{game.hole.course.par()}"</dd></div>
-        <div><dt>"Strokes"</dt><dd id="strokes">"{game.hole.strokes()}"</dd></div>
-      </dl>
-    </header>
+    <Masthead/>
     <div class="blotter">
       <div class="tray">
-        <SheetOfPaper/>
+        <SheetOfPaper key={game.sheets_shown}/>
         if @is_untouched and hand.tool == :putter { <Invitation/> }
       </div>
     </div>
-    <footer><p id="advice" role="status">{@advice}</p><Toolbar/></footer>
+    <footer>
+      <p id="advice" role="status" class.verdict={game.is_revealed}>{@advice}</p>
+      if game.is_revealed { <Onward/> } else { <Toolbar/> }
+    </footer>
     <aside>
-      if game.phase == :revealed { <result.Guesses hole={game.hole}/> }
+      if game.is_revealed { <result.Guesses hole={game.hole}/> }
+      <RoundCard/>
     </aside>
   </main>
 }
 
+view Masthead() {
+  <header>
+    <h1>"Golf in " <em>"Invisible Ink"</em></h1>
+    <dl class="tally">
+      <div><dt>"Sheet"</dt><dd>"{game.current.earlier.size + 1} of {round.sheet_count}"</dd></div>
+      <div><dt>"Par"</dt><dd>"{game.hole.course.par()}"</dd></div>
+      <div><dt>"Strokes"</dt><dd id="strokes">"{game.hole.strokes()}"</dd></div>
+    </dl>
+  </header>
+}
+
 view Invitation() {
   <div class="invitation">
-    <h2>"This sheet isn’t blank."</h2>
-    <p>"A golf course is drawn on it in lemon juice, and your brass ball is warm."</p>
-    <p>"Drag back anywhere, and let go to putt."</p>
+    if game.current.earlier.is_empty() {
+      <h2>"This sheet isn’t blank."</h2>
+      <p>"A golf course is drawn on it in lemon juice, and your brass ball is warm."</p>
+      <p>"Drag back anywhere, and let go to putt."</p>
+    } else {
+      <h2>{game.current.sheet().title}</h2>
+      <p>"Par {game.hole.course.par()}"</p>
+    }
   </div>
+}
+
+view Onward() {
+  if game.current.is_on_last_sheet() {
+    <button class="primary" autofocus on.click={game.new_round()}>"Play another round"</button>
+  } else {
+    <button class="primary" autofocus on.click={game.next_sheet()}>
+      "Next sheet" <Icon name={icons.arrow_right}/>
+    </button>
+  }
+}
+
+view RoundCard() {
+  <section>
+    <h2>"Round no. {game.current.number}"</h2>
+    <Scorecard scores={game.scores} current={game.current.sheet()}/>
+  </section>
 }

@@ -120,3 +120,9 @@ task abandon_on_blur {
     abandon()
   }
 }
+
+task start_each_sheet_with_the_putter {
+  restart on game.sheets_shown
+
+  pick_up(:putter)
+}

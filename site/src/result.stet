@@ -21,6 +21,18 @@ pub fn headline(strokes: Int, par: Int) -> Text {
   }
 }
 
+pub fn round_headline(strokes: Int, par: Int) -> Text {
+  standing = if strokes == par {
+    "level with"
+  } else if strokes < par {
+    "{par - strokes} under"
+  } else {
+    "{strokes - par} over"
+  }
+
+  "The round is yours in {strokes} strokes, {standing} par."
+}
+
 fn describe(finding: Finding) -> Text {
   match finding {
     :not_guessed => "no guess"

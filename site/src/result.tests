@@ -8,6 +8,8 @@ expect headline(1, 5) == "A hole in one!"
 expect headline(4, 5) == "A birdie, in 4 strokes."
 expect headline(6, 5) == "A bogey, in 6 strokes."
 expect headline(12, 5) == "Holed, in 12 strokes."
+expect round_headline(35, 35) == "The round is yours in 35 strokes, level with par."
+expect round_headline(38, 35) == "The round is yours in 38 strokes, 3 over par."
 
 test "when the ball drops the whole sheet warms, and the ink is where the course has it"
     with test_tabs {

@@ -70,6 +70,9 @@ pub fn Finding.score(self) -> Percent? {
 
 // The mean over the kinds of guess that were made.
 pub fn Report.score(self) -> Percent? {
-  scores = [@walls, @slopes, @hole].filter_map(it => it.score())
+  mean([@walls, @slopes, @hole].filter_map(it => it.score()))
+}
+
+pub fn mean(scores: [Percent]) -> Percent? {
   if scores.is_empty() { none } else { scores.sum(it => Int(it)) / scores.size }
 }

@@ -1,0 +1,72 @@
+// A round of six sheets, and its scores.
+import ./designer { RoundNumber, Sheet, design }
+import ./judging { Percent }
+import ./pencil { Mark }
+import ./play { Play }
+import ./rolling { Shot }
+
+pub const sheet_count = Sheet.all.size
+
+pub data Score { par: Size, strokes: Size, pencil: Percent? }
+
+// `earlier` has the scores of the sheets before the one that's in play.
+pub type Round {
+  pub readonly number: RoundNumber,
+  pub readonly earlier: List<Score>,
+  pub readonly hole: Play,
+}
+  claim @earlier.size < sheet_count
+  // The course comes from the round's number and the sheet alone, whatever the player has done.
+  claim @hole.course == design(@number, Sheet.all[@earlier.size])
+
+pub fn Round.new(number: RoundNumber) -> Round {
+  Round { number, earlier: [], hole: Play(design(number, Sheet.all[0])) }
+}
+
+pub fn Round.sheet(self) -> Sheet { Sheet.all[@earlier.size] }
+pub fn Round.is_on_last_sheet(self) -> Bool { @earlier.size == sheet_count - 1 }
+
+pub fn Round.putt(edit self, shot: Shot) {
+  claim @hole.strokes() == old @hole.strokes() + (if old @hole.is_holed() { 0 } else { 1 })
+  claim identical(@earlier, old @earlier) and @number == old @number
+
+  @hole.putt(shot)
+}
+
+pub fn Round.set_marks(edit self, marks: [Mark]) {
+  claim identical(@hole.rolls, old @hole.rolls)
+  claim identical(@earlier, old @earlier) and @number == old @number
+
+  @hole.set_marks(marks)
+}
+
+// The scores of all the sheets that have been holed.
+pub fn Round.scores(self) -> List<Score> {
+  if not @hole.is_holed() { return @earlier }
+  guesses = judging.report(@hole).score()
+  @earlier + [Score { par: @hole.course.par(), strokes: @hole.strokes(), pencil: guesses }]
+}
+
+// This does nothing before the ball has dropped, or after the last sheet.
+pub fn Round.next_sheet(edit self) {
+  claim if old @hole.is_holed() and not old @is_on_last_sheet() {
+    @earlier.map(it => it.strokes) == (old @earlier).map(it => it.strokes) + [old @hole.strokes()]
+      and @hole.strokes() == 0
+  } else {
+    identical(self, old self)
+  }
+
+  if not @hole.is_holed() or @is_on_last_sheet() { return }
+  scores = @scores()
+  @hole = Play(design(@number, Sheet.all[scores.size]))
+  @earlier = scores
+}
+
+// Its pencil score is the mean over the sheets that have one.
+pub fn total(scores: [Score]) -> Score {
+  Score {
+    par: scores.sum(it => it.par),
+    strokes: scores.sum(it => it.strokes),
+    pencil: judging.mean(scores.filter_map(it => it.pencil)),
+  }
+}

@@ -1,0 +1,34 @@
+import fields
+import extra/data_table { column }
+import ./rules/designer { Sheet }
+import ./rules/round { Score }
+
+data Line { sheet: Text, par: Text = "", strokes: Text = "", pencil: Text = "" }
+Line is fields.Fields
+
+fn line(sheet: Str, scored: Score?) -> Line {
+  score = scored else return Line { sheet }
+  pencil = if score.pencil is some(percent) { "{percent}%" } else { "–" }
+  Line { sheet, par: "{score.par}", strokes: "{score.strokes}", pencil }
+}
+
+fn lines(scores: [Score]) -> List<Line> {
+  sheets = Sheet.all.map(sheet => line(sheet.title, scores.get(Int(sheet))))
+  if scores.is_empty() { sheets } else { sheets + [line("Total", round.total(scores))] }
+}
+
+pub view Scorecard(scores: List<Score>, current: Sheet) {
+  live columns = [
+    column("sheet", "Sheet", sortable: false),
+    column("par", "Par", sortable: false, numeric: true),
+    column("strokes", "Strokes", sortable: false, numeric: true),
+    column("pencil", "Pencil", sortable: false, numeric: true),
+  ]
+  live table = data_table.table(lines(scores), it => it.sheet, @columns)
+
+  <data_table.Table table={@table} label="Scorecard" cards={false} class="scorecard">
+    view cell(row, field) {
+      <span class.in-play={row.sheet == current.title}>{@table.cell_text(row, field)}</span>
+    }
+  </data_table.Table>
+}
