@@ -60,6 +60,8 @@ h1 em {
 .scorecard :is(th, td) { padding: 0.05rem 0; }
 .scorecard tr:nth-child(7) td { border-top: 1px solid #c9984a44; font-weight: 700; }
 .scorecard .in-play { color: var(--brass); }
+.round-buttons { justify-content: space-between; margin-top: 0.4rem; }
+.round-buttons button { font-size: 0.95rem; }
 
 /* The tray is as large as fits its space, and is turned on end if that space is tall. */
 .blotter { grid-area: sheet; display: grid; place-items: center; container-type: size; }

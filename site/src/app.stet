@@ -1,4 +1,6 @@
+import browser
 import icons { Icon }
+import widgets/toasts
 import ./game
 import ./hand
 import ./result
@@ -37,6 +39,7 @@ view Page() {
       if game.is_revealed { <result.Guesses hole={game.hole}/> }
       <RoundCard/>
     </aside>
+    <toasts.ToastList/>
   </main>
 }
 
@@ -78,5 +81,21 @@ view RoundCard() {
   <section>
     <h2>"Round no. {game.current.number}"</h2>
     <Scorecard scores={game.scores} current={game.current.sheet()}/>
+    <div class="row round-buttons">
+      <button class="ghost small" on.click={game.new_round()}>
+        <Icon name={icons.shuffle}/>"New round"
+      </button>
+      <button class="ghost small" on.click={await copy_link()}>
+        <Icon name={icons.link}/>"Copy link"
+      </button>
+    </div>
   </section>
+}
+
+fn copy_link() {
+  if await Clipboard.write(window.location.href) {
+    toasts.show("Copied. A friend who opens it gets the same six sheets.", kind: :success)
+  } else {
+    toasts.show("This browser wouldn’t copy it. The link is in the address bar.", kind: :error)
+  }
 }

@@ -1,17 +1,22 @@
 // The round that's being played, and how far the page has got with showing it.
+import router
+import storage
 import extra/undo
-import ./rules/designer
+import ./rules/designer { RoundNumber }
 import ./rules/pencil { Mark }
 import ./rules/rolling { Roll, Shot }
 import ./rules/round { Round }
+import ./rules/shelf { Shelf }
 
 const warming_seconds = 3.2
 
 // While the whole sheet warms, `progress` goes from 0 to 1.
 pub type Phase = at_rest | rolling(tick: Int) | warming(progress: F64) | revealed
 
-pub var current = Round(1)
-pub var phase = Phase.at_rest
+live stored = storage.slot("rounds", Shelf {}, on.outside_change: follow_other_tab())
+
+pub var current = load(wanted_round())
+pub var phase = resting_phase(@current)
 
 // Whenever this changes, the picture and the player's hand start afresh.
 pub var sheets_shown = 0
@@ -27,10 +32,47 @@ pub live can_undo = @is_players_turn and @pencil_history.can_undo()
 // A putt's outcome is known as it's struck, but the card mustn't tell before the sheet does.
 pub live scores = if @is_revealed { @current.scores() } else { @current.earlier }
 
+fn resting_phase(shown: Round) -> Phase {
+  if shown.hole.is_holed() { :revealed } else { :at_rest }
+}
+
+// The round in the address, or else the one that was played last, or else any.
+fn wanted_round() -> RoundNumber {
+  if router.query("round")?.to_int() is some(asked) and RoundNumber.of(asked) is some(number) {
+    return number
+  }
+
+  @stored.value.rounds.first()?.number else (1 + Random.below(designer.last_round))
+}
+
+fn load(number: RoundNumber) -> Round {
+  saved = @stored.value.find(number) else return Round(number)
+  Round.resume(saved) else Round(number)
+}
+
+fn save() {
+  saved = @current.saved()
+  @stored.change(it => it.put(saved))
+}
+
+// The address always names the round, so that it can be shared, and Back returns to the one before.
+task follow_address {
+  restart on router.url
+
+  number = wanted_round()
+  if number != @current.number { show(load(number)) }
+  if router.query("round") != "{number}" { router.replace("?round={number}") }
+}
+
+fn follow_other_tab() {
+  saved = @stored.value.find(@current.number) else return
+  if saved != @current.saved() { show(load(saved.number)) }
+}
+
 fn show(next: Round) {
   putt.stop()
   @current = next
-  @phase = if next.hole.is_holed() { :revealed } else { :at_rest }
+  @phase = resting_phase(next)
   @pencil_history.clear()
   @sheets_shown += 1
 }
@@ -40,17 +82,20 @@ pub fn next_sheet() {
   var next = copy @current
   next.next_sheet()
   show(next)
+  save()
 }
 
 // It's never the round that's being played.
 pub fn new_round() {
-  show(Round((@current.number + Random.below(designer.last_round - 1)) % designer.last_round + 1))
+  number = (@current.number + Random.below(designer.last_round - 1)) % designer.last_round + 1
+  router.push("?round={number}")
 }
 
 pub fn set_marks(marks: List<Mark>) {
   if not @is_players_turn or marks == @hole.marks { return }
   @pencil_history.record(@hole.marks)
   @current.set_marks(marks)
+  save()
 }
 
 pub fn undo_mark() {
@@ -58,6 +103,7 @@ pub fn undo_mark() {
   var marks = copy @hole.marks
   @pencil_history.undo(edit marks)
   @current.set_marks(marks)
+  save()
 }
 
 pub action putt(shot: Shot) {
@@ -65,9 +111,10 @@ pub action putt(shot: Shot) {
 
   if not @is_players_turn { return }
   @current.putt(shot)
+  save()
   await show_roll(copy @hole.rolls[@hole.strokes() - 1])
   if @hole.is_holed() { await show_warming() }
-  @phase = if @hole.is_holed() { :revealed } else { :at_rest }
+  @phase = resting_phase(@current)
 }
 
 fn show_roll(rolled: Roll) {

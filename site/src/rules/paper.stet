@@ -1,6 +1,8 @@
 // Places on the sheet of paper. They're whole numbers, so that rules about distance are exact. A
 // unit is about a tenth of a pixel on a laptop, and y points down.
 
+import json { Json }
+
 pub const width = 12_000
 pub const height = 8_000
 
@@ -9,6 +11,7 @@ pub type Down = Int where 0 <= it <= height
 pub type Length = Int where 0 <= it <= width
 
 pub data Point { x: Across, y: Down }
+pub Point is Json
 
 pub fn Point.is_within(self, reach: Length, other: Point) -> Bool {
   (dx, dy) = (@x - other.x, @y - other.y)

@@ -1,4 +1,5 @@
 // What the player draws on the sheet.
+import json { Json }
 import ./paper { Length, Point }
 import ./vector { Vector }
 import ./wall { Wall }
@@ -8,6 +9,7 @@ pub type Subject = wall | slope | hole | ruled_line
 
 // `strokes_seen` is how many putts had been played when it was drawn, and so what was showing.
 pub data Mark { subject: Subject, points: List<Point>, strokes_seen: Size } where points.size > 0
+pub Mark is Json
 
 // Freehand points are this far apart however fast the hand moves, so a count of them is a length.
 const spacing = 60.0

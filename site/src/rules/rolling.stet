@@ -1,4 +1,5 @@
 // A putt is worked out whole when it's struck, and the page then plays it back.
+import json { Json }
 import ./forces { Ball }
 import ./layout { Layout, ball_fits, ball_radius, hole_radius }
 import ./paper { Point }
@@ -16,6 +17,7 @@ const softest_knock = 250.0
 pub type Bearing = Int where 0 <= it < 3600
 pub type Power = Int where 1 <= it <= 100
 pub data Shot { bearing: Bearing, power: Power }
+pub Shot is Json
 
 pub fn Shot.toward(direction: Vector, power: Power) -> Shot {
   tenths = (direction.angle().to_degrees() * 10.0).round().to_int_clamped(-1800, 1800)
@@ -27,7 +29,7 @@ pub fn Shot.direction(self) -> Vector { Vector.at_angle((F64(@bearing) / 10.0).t
 pub data Knock { tick: Int, speed: Int }
 
 // The track has the ball's place at each tick, from where it lay to where it stopped.
-pub data Roll { track: List<Point>, knocks: List<Knock> } where track.size > 0
+pub data Roll { shot: Shot, track: List<Point>, knocks: List<Knock> } where track.size > 0
 
 pub fn Roll.last_tick(self) -> Int { @track.size - 1 }
 pub fn Roll.end(self) -> Point { @track[@track.size - 1] }
@@ -58,7 +60,7 @@ pub fn roll(plan: Layout, start: Point, shot: Shot) -> Roll {
     track.push(next)
   }
 
-  Roll { track, knocks }
+  Roll { shot, track, knocks }
 }
 
 // In a tight corner, one wall can push the ball into another. It then stays put for a tick.

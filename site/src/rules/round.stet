@@ -1,4 +1,5 @@
 // A round of six sheets, and its scores.
+import json { Json }
 import ./designer { RoundNumber, Sheet, design }
 import ./judging { Percent }
 import ./pencil { Mark }
@@ -8,6 +9,16 @@ import ./rolling { Shot }
 pub const sheet_count = Sheet.all.size
 
 pub data Score { par: Size, strokes: Size, pencil: Percent? }
+
+// A course and its tracks aren't saved, since the number and the shots give them again.
+pub data SavedRound {
+  number: RoundNumber,
+  earlier: List<Score>,
+  shots: List<Shot>,
+  marks: List<Mark>,
+}
+
+pub SavedRound is Json
 
 // `earlier` has the scores of the sheets before the one that's in play.
 pub type Round {
@@ -21,6 +32,24 @@ pub type Round {
 
 pub fn Round.new(number: RoundNumber) -> Round {
   Round { number, earlier: [], hole: Play(design(number, Sheet.all[0])) }
+}
+
+pub fn Round.saved(self) -> SavedRound {
+  SavedRound {
+    number: @number,
+    earlier: @earlier,
+    shots: @hole.rolls.map(it => it.shot),
+    marks: @hole.marks,
+  }
+}
+
+// This is none if what was saved doesn't hang together.
+pub fn Round.resume(saved: SavedRound) -> Round? {
+  var hole = Play(design(saved.number, try Sheet.all.get(saved.earlier.size)))
+  hole.set_marks(saved.marks)
+  for shot in saved.shots { hole.putt(shot) }
+  if saved.marks.any(it => it.strokes_seen > hole.strokes()) { return none }
+  Round { number: saved.number, earlier: saved.earlier, hole }
 }
 
 pub fn Round.sheet(self) -> Sheet { Sheet.all[@earlier.size] }

@@ -1,0 +1,20 @@
+// The rounds that are kept in the browser.
+import json { Json }
+import ./designer { RoundNumber }
+import ./round { SavedRound }
+
+const rounds_kept = 12
+
+// The round that was played last comes first.
+pub data Shelf { rounds: List<SavedRound> = [] }
+pub Shelf is Json
+
+pub fn Shelf.find(self, number: RoundNumber) -> SavedRound? {
+  @rounds.first_where(it => it.number == number)
+}
+
+pub fn Shelf.put(edit self, saved: SavedRound) {
+  @rounds.retain(it => it.number != saved.number)
+  @rounds.insert(0, saved)
+  @rounds.truncate(rounds_kept)
+}
