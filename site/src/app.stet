@@ -3,6 +3,7 @@ import icons { Icon }
 import widgets/toasts
 import ./game
 import ./hand
+import ./keys
 import ./result
 import ./rules/round
 import ./scorecard { Scorecard }
@@ -23,7 +24,7 @@ live advice: Text = match game.phase {
 }
 
 view Page() {
-  <main class="dark desk">
+  <main class="dark desk" on.keydown={keys.press(event)}>
     <Masthead/>
     <div class="blotter">
       <div class="tray">

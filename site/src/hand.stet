@@ -10,6 +10,8 @@ import ./rules/vector { Vector }
 const slack = 200.0
 const pull_for_each_percent = 28.0
 
+const middle = Point { x: paper.width / 2, y: paper.height / 2 }
+
 pub table Tool | label: Str | advice: Str {
   putter       | "Putt"     | "Drag back anywhere on the paper, and let go to putt."
   wall         | "Wall"     | "Draw where you think a wall runs."
@@ -30,6 +32,12 @@ pub var gesture: Gesture? = none
 // Only the pointer that began a gesture can move it or end it.
 var pointer: Int? = none
 
+// Where the pencil is, while the keys are moving it.
+pub var nib: Point? = none
+
+// Whether the sheet lies a quarter turn clockwise on the screen.
+var is_turned = false
+
 pub live aim: Shot? = if @gesture is some(:aiming(_, shot)) { shot } else { none }
 
 // The marks as they'd be if the gesture ended now.
@@ -42,7 +50,15 @@ pub live marks: List<Mark> = match @gesture {
 pub fn pick_up(chosen: Tool) {
   abandon()
   @tool = chosen
+  if chosen == :putter { @nib = none }
 }
+
+pub fn undo() {
+  abandon()
+  game.undo_mark()
+}
+
+pub fn face_sheet(is_on_end: Bool) { @is_turned = is_on_end }
 
 fn begin(place: Vector) {
   @gesture = match @tool {
@@ -91,13 +107,14 @@ pub fn abandon() {
 // Where the pointer is, in the paper's units. During a drag that may be off the paper.
 fn place_of(event: PointerEvent) -> Vector {
   (across, down) = (event.x / event.width, event.y / event.height)
-  (x, y) = if event.height > event.width { (down, 1.0 - across) } else { (across, down) }
+  (x, y) = if @is_turned { (down, 1.0 - across) } else { (across, down) }
   Vector { x: x * F64(paper.width), y: y * F64(paper.height) }
 }
 
 pub fn press(event: PointerEvent) {
   if event.button != 0 or @pointer is not none or not game.is_players_turn { return }
   @pointer = event.id
+  @nib = none
   begin(place_of(event))
 }
 
@@ -111,6 +128,46 @@ pub fn release(event: PointerEvent) {
 
 pub fn interrupt(event: PointerEvent) {
   if @pointer == event.id { abandon() }
+}
+
+// An arrow key. Its first press only shows the aim or the nib.
+pub fn steer(right: Int, down: Int, is_fine: Bool) {
+  if @pointer is not none or not game.is_players_turn { return }
+  notches = if is_fine { 1 } else { 5 }
+  if @tool == :putter {
+    steer_putter(right * (if is_fine { 5 } else { 50 }), -down * notches)
+  } else {
+    steer_nib(Vector { x: F64(right), y: F64(down) } * F64(40 * notches))
+  }
+}
+
+fn steer_putter(turn: Int, harder: Int) {
+  shot = if @aim is some(was) {
+    Shot {
+      bearing: (was.bearing + turn).floor_mod(3600),
+      power: (was.power + harder).clamp(1, 100),
+    }
+  } else {
+    Shot.toward(Vector.between(game.hole.ball(), middle), 50)
+  }
+
+  @gesture = :aiming(Vector {}, shot)
+}
+
+fn steer_nib(on_screen: Vector) {
+  step = if @is_turned { -on_screen.turned() } else { on_screen }
+  place = if @nib is some(was) { (Vector.of(was) + step).point() } else { middle }
+  @nib = place
+  drag_to(Vector.of(place))
+}
+
+// Space strikes the ball, or puts the pencil down, or lifts it.
+pub fn press_space(event: KeyEvent) {
+  if event.repeat or @pointer is not none or not game.is_players_turn { return }
+  if @gesture is not none { return finish() }
+  place = @nib else return
+  begin(Vector.of(place))
+  if @tool == :hole { finish() }
 }
 
 // A button that's released in another window is never reported.

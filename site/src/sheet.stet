@@ -26,11 +26,12 @@ pub view SheetOfPaper() {
 
   task repaint {
     run while @frame.width > 0 and @frame.height > 0
-    restart on @frame, game.phase, game.hole.marks, hand.gesture
+    restart on @frame, game.phase, game.hole.marks, hand.gesture, hand.nib
 
     pen = @screen else return
     if @layers is none or drawing.frame_of(pen) != @frame {
       drawing.fit(pen, @frame)
+      hand.face_sheet(@frame.is_turned())
       @layers = Browning(game.hole.course.plan, @frame)
     }
 
@@ -41,6 +42,8 @@ pub view SheetOfPaper() {
     id="sheet"
     role="img"
     aria-label="The sheet of paper"
+    tabindex="0"
+    on.keydown.space.prevent={hand.press_space(event)}
     on.mount={measure(element)}
     on.pointerdown={hand.press(event)}
     on.pointermove={hand.move(event)}
@@ -80,6 +83,7 @@ fn paint_marks(pen: Pen) {
   }
 
   if hand.gesture is some(:erasing(eraser, _)) { graphite.draw_eraser(pen, eraser) }
+  if hand.nib is some(nib) { graphite.draw_pencil(pen, nib) }
 }
 
 // A putt that's still rolling is drawn only as far as the ball.

@@ -10,7 +10,7 @@ pub view Toolbar() {
         {tool.label}
       </button>
     }
-    <button disabled={not game.can_undo} on.click={game.undo_mark()}>
+    <button disabled={not game.can_undo} on.click={hand.undo()}>
       <Icon name={icons.undo_2}/>
       "Undo"
     </button>

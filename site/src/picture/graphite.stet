@@ -86,3 +86,19 @@ fn draw_cross(pen: Pen, center: Vector) {
 pub fn draw_eraser(pen: Pen, place: Point) {
   drawing.dot(pen, Vector.of(place), F64(pencil.eraser_radius), "rgb(230 130 130 / 0.55)")
 }
+
+pub fn draw_pencil(pen: Pen, nib: Point) {
+  drawing.upright_at(pen, Vector.of(nib), () => {
+    pen.rotate(-0.9)
+    pen.fill_style = "#c8552a"
+    pen.fill_rect(190, -55, 560, 110)
+    for (length, color) in [(190.0, "#e2bd85"), (75.0, "#33363c")] {
+      side = length * 0.29
+      drawing.polygon(
+        pen,
+        [Vector {}, Vector { x: length, y: side }, Vector { x: length, y: -side }],
+        color,
+      )
+    }
+  })
+}

@@ -1,0 +1,57 @@
+import test_tabs { css, wait }
+import ./player { look_at, strokes }
+import ./rules/rolling { Shot }
+import ./rules/samples { at }
+import ./rules/vector { Vector }
+
+with test_tabs
+
+test "the arrows aim, and Space putts once" {
+  tab = player.begin()
+  for key in ["up", "down", "down", "shift+up"] { tab.press(key) }
+  expect player.advice(tab) == "Power 41%"
+
+  // The first aim is at the middle of the sheet, on 211 degrees. This turns it to 181.
+  for _ in 0..6 { tab.press("left") }
+  tab.press("space")
+  player.wait_for_ball(tab)
+  tab.press("space")
+  expect strokes(tab) == "1" and look_at(tab, at(8460, 7050)) == :inked
+}
+
+test "Escape, or another tool, calls off a putt" {
+  tab = player.begin()
+  player.pull_back(tab, Shot { bearing: 1800, power: 20 })
+  tab.press(each("escape", "w"))
+  tab.pointer_up()
+  expect strokes(tab) == "0" and tab.is_disabled("Undo")
+}
+
+test "Space on a button presses it, and doesn't putt" {
+  tab = player.begin()
+  tab.press("up")
+  tab.press_in("Wall", "space")
+  expect strokes(tab) == "0" and tab.attribute("Wall", "aria-pressed") == "true"
+}
+
+test "a wall can be drawn and undone by the keys, whichever way the sheet lies" {
+  (width, across) = each((1280, "right"), (500, "down"))
+  tab = player.begin()
+  tab.resize(width, 800)
+  wait(1s)
+  for key in ["w", across, "space", across, across, across, across, "space"] { tab.press(key) }
+  expect look_at(tab, at(6300, 4000)) == :penciled
+  tab.press("ctrl+z")
+  expect look_at(tab, at(6300, 4000)) == :blank
+}
+
+test "an Undo in the middle of erasing isn't reversed when the eraser lifts" {
+  tab = player.begin()
+  player.draw(tab, "Wall", at(1000, 1000), at(3000, 1000))
+  tab.press("e")
+  player.point_at(tab, Vector { x: 6000.0, y: 4000.0 })
+  tab.pointer_down()
+  tab.press("ctrl+z")
+  tab.pointer_up()
+  expect look_at(tab, at(1500, 1000)) == :blank
+}
