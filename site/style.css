@@ -47,6 +47,8 @@ h1 em {
   color: transparent;
 }
 
+.extras { display: flex; }
+
 .tally { display: flex; gap: 1.5rem; margin: 0; }
 .tally div { display: flex; align-items: baseline; gap: 0.45rem; white-space: nowrap; }
 .tally dt { color: var(--muted-foreground); }
@@ -127,8 +129,9 @@ h1 em {
   }
 
   .desk > aside { width: min(100%, 34rem); margin: auto; padding: 0.5rem; }
-  .desk > header { flex-wrap: wrap; }
+  .desk > header { flex-wrap: wrap; gap: 0; }
   h1 { font-size: 1.4rem; }
   #advice.verdict { font-size: 1.15rem; }
+  .tally { order: 1; justify-content: center; width: 100%; }
   .tally dd { font-size: 1.2rem; }
 }

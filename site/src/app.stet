@@ -1,9 +1,12 @@
 import browser
 import icons { Icon }
 import widgets/toasts
+import widgets/tooltips
 import ./game
 import ./hand
+import ./help { Help }
 import ./keys
+import ./legend { Legend }
 import ./result
 import ./rules/round
 import ./scorecard { Scorecard }
@@ -37,10 +40,11 @@ view Page() {
       if game.is_revealed { <Onward/> } else { <Toolbar/> }
     </footer>
     <aside>
-      if game.is_revealed { <result.Guesses hole={game.hole}/> }
+      if game.is_revealed { <result.Guesses hole={game.hole}/> } else { <Legend/> }
       <RoundCard/>
     </aside>
     <toasts.ToastList/>
+    <tooltips.Tooltips/>
   </main>
 }
 
@@ -52,6 +56,7 @@ view Masthead() {
       <div><dt>"Par"</dt><dd>"{game.hole.course.par()}"</dd></div>
       <div><dt>"Strokes"</dt><dd id="strokes">"{game.hole.strokes()}"</dd></div>
     </dl>
+    <div class="extras"><Help/></div>
   </header>
 }
 

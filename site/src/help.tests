@@ -1,0 +1,12 @@
+import test_tabs { role }
+import ./player
+
+test "the help opens and closes, and keys pressed in it don't play" with test_tabs {
+  tab = player.begin()
+  tab.click(role(:button, "How to play"))
+  expect tab.is_visible(role(:dialog)) and tab.is_visible("Guess at a wall")
+  for key in ["up", "space", "w"] { tab.press(key) }
+  tab.click("Back to the sheet")
+  expect not tab.is_visible(role(:dialog)) and player.strokes(tab) == "0"
+  expect tab.attribute("Putt", "aria-pressed") == "true"
+}
