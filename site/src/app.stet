@@ -11,6 +11,7 @@ import ./result
 import ./rules/round
 import ./scorecard { Scorecard }
 import ./sheet { SheetOfPaper }
+import ./sound
 import ./toolbar { Toolbar }
 
 live is_untouched = game.hole.strokes() == 0 and hand.marks.is_empty() and hand.aim is none
@@ -56,8 +57,16 @@ view Masthead() {
       <div><dt>"Par"</dt><dd>"{game.hole.course.par()}"</dd></div>
       <div><dt>"Strokes"</dt><dd id="strokes">"{game.hole.strokes()}"</dd></div>
     </dl>
-    <div class="extras"><Help/></div>
+    <div class="extras"><SoundButton/><Help/></div>
   </header>
+}
+
+view SoundButton() {
+  live label = if sound.is_muted { "Turn sound on" } else { "Turn sound off" }
+
+  <button class="ghost icon" aria-label={@label} data-tip={@label} on.click={sound.toggle()}>
+    <Icon name={if sound.is_muted { icons.volume_x } else { icons.volume_2 }}/>
+  </button>
 }
 
 view Invitation() {

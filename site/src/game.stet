@@ -7,6 +7,7 @@ import ./rules/pencil { Mark }
 import ./rules/rolling { Roll, Shot }
 import ./rules/round { Round }
 import ./rules/shelf { Shelf }
+import ./sound
 
 const warming_seconds = 3.2
 
@@ -112,6 +113,7 @@ pub action putt(shot: Shot) {
   if not @is_players_turn { return }
   @current.putt(shot)
   save()
+  sound.strike(shot.power)
   await show_roll(copy @hole.rolls[@hole.strokes() - 1])
   if @hole.is_holed() { await show_warming() }
   @phase = resting_phase(@current)
@@ -122,11 +124,17 @@ fn show_roll(rolled: Roll) {
   while tick < rolled.last_tick() {
     @phase = :rolling(tick)
     watch.note_frame(await Window.next_frame())
-    tick = (watch.seconds * F64(rolling.ticks_a_second)).to_int_clamped()
+    reached = (watch.seconds * F64(rolling.ticks_a_second)).to_int_clamped()
+    if rolled.knocks.first_where(it => tick < it.tick <= reached) is some(knock) {
+      sound.knock(knock.speed)
+    }
+
+    tick = reached
   }
 }
 
 fn show_warming() {
+  sound.chime()
   var watch = Stopwatch {}
   while watch.seconds < warming_seconds {
     @phase = :warming(watch.seconds / warming_seconds)
