@@ -135,3 +135,19 @@ h1 em {
   .tally { order: 1; justify-content: center; width: 100%; }
   .tally dd { font-size: 1.2rem; }
 }
+
+/* A phone on its side has no height to spare, so the tools go beside the sheet. */
+@media (max-height: 30rem) and (orientation: landscape) {
+  .desk {
+    grid-template:
+      "header header" auto
+      "sheet  tools" max(100dvh - 4.2rem, 12rem)
+      "side   side" auto / minmax(0, 1fr) 13rem;
+    gap: 0.3rem 0.75rem;
+    height: auto;
+    max-width: none;
+    padding: 0.4rem 0.75rem;
+  }
+
+  .tally { order: 0; width: auto; margin-right: 1rem; }
+}

@@ -1,0 +1,2 @@
+p { color: var(--foreground); }
+strong { color: var(--brass); }
