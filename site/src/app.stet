@@ -16,8 +16,13 @@ import ./toolbar { Toolbar }
 
 live is_untouched = game.hole.strokes() == 0 and hand.marks.is_empty() and hand.aim is none
 
+live could_start_guessing =
+  game.hole.strokes() > 0 and hand.marks.is_empty() and hand.tool == :putter
+
 live advice: Text = match game.phase {
-  :at_rest => if hand.aim is some(shot) { "Power {shot.power}%" } else { hand.tool.advice }
+  :at_rest if hand.aim is some(shot) => "Power {shot.power}%"
+  :at_rest if @could_start_guessing => "Putt again, or first pencil in a wall, a slope or the hole."
+  :at_rest => hand.tool.advice
   :rolling(_) => "The paper browns where the ball goes…"
   :warming(_) => "It’s in! The whole sheet warms…"
   :revealed if game.current.is_on_last_sheet() => {

@@ -7,7 +7,7 @@ import ./rules/rolling { Power, Shot }
 import ./rules/vector { Vector }
 
 // A shorter pull than this is no putt, so a stray click costs nothing.
-const slack = 200.0
+pub const slack = 200.0
 const pull_for_each_percent = 28.0
 
 const middle = Point { x: paper.width / 2, y: paper.height / 2 }
@@ -22,7 +22,8 @@ pub table Tool | label: Str | advice: Str {
 }
 
 pub type Gesture =
-  | aiming(anchor: Vector, shot: Shot?)
+  | pulling(anchor: Vector, held: Vector)
+  | aiming_by_keys(Shot)
   | marking(Mark)
   | erasing(eraser: Point, left: List<Mark>)
 
@@ -38,7 +39,11 @@ pub var nib: Point? = none
 // Whether the sheet lies a quarter turn clockwise on the screen.
 var is_turned = false
 
-pub live aim: Shot? = if @gesture is some(:aiming(_, shot)) { shot } else { none }
+pub live aim: Shot? = match @gesture {
+  some(:pulling(anchor, held)) => pulled_back(anchor - held)
+  some(:aiming_by_keys(shot)) => shot
+  else => none
+}
 
 // The marks as they'd be if the gesture ended now.
 pub live marks: List<Mark> = match @gesture {
@@ -62,7 +67,7 @@ pub fn face_sheet(is_on_end: Bool) { @is_turned = is_on_end }
 
 fn begin(place: Vector) {
   @gesture = match @tool {
-    :putter => :aiming(place, none)
+    :putter => :pulling(place, place)
     :wall => new_mark(:wall, place)
     :slope => new_mark(:slope, place)
     :hole => new_mark(:hole, place)
@@ -79,13 +84,13 @@ fn new_mark(subject: Subject, place: Vector) -> Gesture {
 
 fn drag_to(place: Vector) {
   match edit @gesture {
-    some(:aiming(anchor, shot)) => shot = pulled_back(anchor - place)
+    some(:pulling(_, held)) => held = place
     some(:marking(mark)) => mark.drag_to(place.point())
     some(:erasing(eraser, left)) => {
       left = pencil.erased(left, eraser, place.point())
       eraser = place.point()
     }
-    none => {}
+    some(:aiming_by_keys(_)) | none => {}
   }
 }
 
@@ -151,7 +156,7 @@ fn steer_putter(turn: Int, harder: Int) {
     Shot.toward(Vector.between(game.hole.ball(), middle), 50)
   }
 
-  @gesture = :aiming(Vector {}, shot)
+  @gesture = :aiming_by_keys(shot)
 }
 
 fn steer_nib(on_screen: Vector) {

@@ -12,7 +12,7 @@ test "each putt adds one stroke, however hard it is" {
   expect player.advice(tab) == "Power 20%" and strokes(tab) == "0"
   tab.pointer_up()
   player.wait_for_ball(tab)
-  expect strokes(tab) == "1"
+  expect strokes(tab) == "1" and player.advice(tab).starts_with("Putt again, or first pencil")
   player.putt(tab, Shot { bearing: 900, power: 100 })
   player.putt(tab, Shot { bearing: 0, power: 1 })
   expect strokes(tab) == "3"

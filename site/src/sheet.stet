@@ -101,6 +101,10 @@ fn paint_tracks(pen: Pen) {
 fn paint_ball(pen: Pen) {
   match game.phase {
     :at_rest => {
+      if hand.gesture is some(:pulling(anchor, held)) {
+        pieces.draw_pull(pen, anchor, held, hand.slack)
+      }
+
       if hand.aim is some(shot) { pieces.draw_aim(pen, game.hole.ball(), shot) }
       pieces.draw_ball(pen, Vector.of(game.hole.ball()))
     }

@@ -55,3 +55,11 @@ pub fn draw_aim(pen: Pen, ball: Point, shot: Shot) {
   line(pen, [putter + side * 2.2, putter - side * 2.2], 85.0, "#33363c")
   line(pen, [putter + side * 2.0, putter - side * 2.0], 26.0, "#a4a9b2")
 }
+
+// A thread from where a pull began. Letting go inside its ring is no putt.
+pub fn draw_pull(pen: Pen, anchor: Vector, held: Vector, slack: F64) {
+  color = "rgb(39 69 107 / 0.35)"
+  ring(pen, anchor, slack, 14.0, color)
+  line(pen, [anchor, held], 14.0, color)
+  dot(pen, held, 55.0, color)
+}
