@@ -135,6 +135,12 @@ pub fn interrupt(event: PointerEvent) {
   if @pointer == event.id { abandon() }
 }
 
+// The browser's menu would swallow the release, and the next click would then strike the ball. A
+// finger that rests while it aims asks for that menu too, and carries on.
+pub fn right_click(event: PointerEvent) {
+  if not event.touch and not event.pen { abandon() }
+}
+
 // An arrow key. Its first press only shows the aim or the nib.
 pub fn steer(right: Int, down: Int, is_fine: Bool) {
   if @pointer is not none or not game.is_players_turn { return }

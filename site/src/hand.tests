@@ -98,3 +98,11 @@ test "a line that's interrupted, or drawn while the ball rolls, leaves no mark" 
   expect tab.is_disabled("Undo") and look_at(tab, at(1500, 1000)) == :blank
   expect tab.color_at(css("#sheet"), 400.0, 300.0).r > 225
 }
+
+test "a right click calls off a putt" {
+  tab = player.begin()
+  player.pull_back(tab, gentle)
+  tab.fire_event(css("#sheet"), "contextmenu")
+  tab.pointer_up()
+  expect strokes(tab) == "0"
+}

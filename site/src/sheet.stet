@@ -49,6 +49,7 @@ pub view SheetOfPaper() {
     on.pointermove={hand.move(event)}
     on.pointerup={hand.release(event)}
     on.pointercancel={hand.interrupt(event)}
+    on.contextmenu.prevent={hand.right_click(event)}
   ></canvas>
 }
 
