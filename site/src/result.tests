@@ -1,6 +1,7 @@
 import test_tabs { css }
 import ./player { first_course, look_at }
 import ./rules/caddie
+import ./rules/designer
 import ./rules/samples { at }
 import ./rules/vector { Vector }
 
@@ -56,4 +57,23 @@ test "a line that's drawn along the ball's track earns nothing" with test_tabs {
   tab.click("Putt")
   player.putt(tab, shots[1])
   expect tab.texts(css("#findings dd")) == ["already showing", "no guess", "no guess"]
+}
+
+test "hills are pale, hollows are dark, and sand is where it slows the ball" with test_tabs {
+  course = designer.design(3, :note)
+  tab = player.begin()
+  tab.visit("/?round=3")
+  player.hole_out(tab, course)
+  expect Set.of(course.plan.slopes.map(it => it.relief)).size == 2
+    and not course.plan.sand.is_empty()
+  for slope in course.plan.slopes {
+    green = player.color_at(tab, slope.area.center).g
+    expect if slope.relief == :hill { green > 195 } else { green < 130 }
+  }
+
+  // Bare browned paper has a blue of about 110. Some of these places may land on a grain.
+  for patch in course.plan.sand {
+    places = [-200, -100, 0, 100, 200].map(dx => at(patch.center.x + dx, patch.center.y))
+    expect places.any(it => player.color_at(tab, it).b > 130)
+  }
 }
