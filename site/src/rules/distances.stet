@@ -14,11 +14,6 @@ pub proof fn far_when_behind(
 ) {
   require 0 <= part, 0 <= whole, x * run + y * rise <= 0, is_at_least(x, y, reach)
   claim is_at_least(whole * x - part * run, whole * y - part * rise, whole * reach)
-
-  mul_nonnegative(part, whole)
-  mul_nonnegative(part * whole, -(x * run + y * rise))
-  mul_monotonic(reach * reach, x * x + y * y, whole * whole)
-  mul_nonnegative(part * part, run * run + rise * rise)
 }
 
 // No point of a line is nearer than the foot of the perpendicular.
@@ -38,9 +33,7 @@ pub proof fn far_when_aside(
   (dx, dy) = (whole * x - part * run, whole * y - part * rise)
   (aside, span) = (x * rise - y * run, run * run + rise * rise)
   cauchy_schwarz(dx, dy, rise, -run)
-  prove dx * rise - dy * run == whole * aside
   mul_monotonic(reach * reach * span, aside * aside, whole * whole)
-  cancel((whole * reach) * (whole * reach), dx * dx + dy * dy, span)
 }
 
 // The triangle inequality: a nudge of at most `spare` brings a point at most that much nearer.
@@ -49,7 +42,6 @@ pub proof fn far_when_nudged(x: Int, y: Int, dx: Int, dy: Int, reach: Int, spare
   require is_at_least(x, y, whole * (reach + spare)), dx * dx + dy * dy <= spare * spare
   claim is_at_least(x + whole * dx, y + whole * dy, whole * reach)
 
-  mul_monotonic(dx * dx + dy * dy, spare * spare, whole * whole)
   if not is_at_least(x + whole * dx, y + whole * dy, whole * reach) {
     sum_is_short(
       x + whole * dx,
@@ -78,13 +70,4 @@ proof fn roots_keep_order(less: Int, more: Int) {
 
 proof fn cauchy_schwarz(x: Int, y: Int, u: Int, v: Int) {
   claim (x * u + y * v) * (x * u + y * v) <= (x * x + y * y) * (u * u + v * v)
-
-  square_is_nonnegative(x * v - y * u)
-}
-
-proof fn square_is_nonnegative(n: Int) { claim n * n >= 0 }
-
-proof fn cancel(less: Int, more: Int, factor: Int) {
-  require factor > 0, less * factor <= more * factor
-  claim less <= more
 }
