@@ -17,12 +17,13 @@ pub fn scorch(rolled: Roll, tick: Int) -> Disc {
   Disc { center, radius: (F64(widest) - 28.0 * pace.sqrt()).to_int_clamped(narrowest, widest) }
 }
 
-// Whether these putts warmed any paper that's within `margin` of the place.
+// Whether these putts showed any paper that's within `margin` of the place. The outer fifth of a
+// scorch is too faint to read, so the player gets the benefit of the doubt there.
 pub fn reaches(rolls: [Roll], place: Point, margin: Length = 0) -> Bool {
   for rolled in rolls {
     for tick in 1..rolled.track.size {
       warmed = scorch(rolled, tick)
-      if place.is_within(warmed.radius + margin, warmed.center) { return true }
+      if place.is_within(warmed.radius * 4 / 5 + margin, warmed.center) { return true }
     }
   }
 
