@@ -18,6 +18,9 @@ pub fn Point.is_within(self, reach: Length, other: Point) -> Bool {
   dx * dx + dy * dy <= reach * reach
 }
 
+expect Point { x: 10, y: 50 }.is_within(50, Point { x: 40, y: 10 })
+expect not Point { x: 10, y: 50 }.is_within(49, Point { x: 40, y: 10 })
+
 // Whether a disc of this radius, centered here, lies wholly on the paper.
 pub fn Point.has_margin(self, radius: Length) -> Bool {
   radius <= @x <= width - radius and radius <= @y <= height - radius

@@ -34,6 +34,9 @@ pub fn Play.putt(edit self, shot: Shot) {
   claim every i in 0..old @rolls.size { identical(@rolls[i], (old @rolls)[i]) }
   claim old @is_holed() or @rolls[old @rolls.size].track[0] == old @ball()
 
+  // The ball then lies at the end of that track.
+  claim old @is_holed() or @rolls[old @rolls.size].track.last() == @ball()
+
   if @is_holed() { return }
   @rolls.push(rolling.roll(@course.plan, @ball(), shot))
 }
