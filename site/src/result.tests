@@ -1,4 +1,4 @@
-import test_tabs { css }
+import test_tabs { css, wait }
 import ./player { first_course, look_at }
 import ./rules/caddie
 import ./rules/designer
@@ -75,5 +75,22 @@ test "hills are pale, hollows are dark, and sand is where it slows the ball" wit
   for patch in course.plan.sand {
     places = [-200, -100, 0, 100, 200].map(dx => at(patch.center.x + dx, patch.center.y))
     expect places.any(it => player.color_at(tab, it).b > 130)
+  }
+}
+
+test "hachures are broad uphill and taper downhill" with test_tabs {
+  course = designer.design(3, :note)
+  tab = player.begin()
+  tab.visit("/?round=3")
+  player.hole_out(tab, course)
+  tab.resize(3600, 2400)
+  wait(1s)
+
+  // One hachure lies due right of each center, from 60% to 78% of the way to the rim.
+  for slope in course.plan.slopes {
+    (center, radius) = (slope.area.center, slope.area.radius)
+    inner = look_at(tab, at(center.x + radius * 62 / 100, center.y + 12))
+    outer = look_at(tab, at(center.x + radius * 76 / 100, center.y + 12))
+    expect (inner == :inked, outer == :inked) == (slope.relief == :hill, slope.relief == :hollow)
   }
 }

@@ -1,5 +1,6 @@
 import test_tabs { BrowserTab, css, wait }
 import ./player { first_course, look_at }
+import ./rules/paper { Point }
 import ./rules/rolling { Shot }
 import ./rules/samples { at }
 
@@ -50,4 +51,23 @@ test "on a phone the sheet is turned on end, before or after a putt" {
   box = tab.bounding_box(css("#sheet"))
   expect box.height > box.width and not tab.overflows_horizontally(css("html"))
   expect_just_the_sliver(tab)
+}
+
+fn is_brass(tab: BrowserTab, ball: Point) -> Bool {
+  color = player.color_at(tab, at(ball.x + 50, ball.y + 50))
+  color.r > 160 and color.b < 60
+}
+
+test "the aim points where the ball will go, and the ball is drawn where it stops" {
+  tab = player.begin()
+  plan = first_course.plan
+  end = rolling.roll(plan, plan.tee, at_the_wall).end()
+  expect is_brass(tab, plan.tee) and not is_brass(tab, end)
+
+  player.pull_back(tab, at_the_wall)
+  arrowhead = player.color_at(tab, at(10_100, 7100))
+  expect arrowhead.b > arrowhead.r + 40
+  tab.pointer_up()
+  player.wait_for_ball(tab)
+  expect is_brass(tab, end) and not is_brass(tab, plan.tee)
 }
