@@ -60,9 +60,9 @@ pub fn putt(tab: BrowserTab, shot: Shot) {
   wait_for_ball(tab)
 }
 
-pub fn hole_out(tab: BrowserTab, hole: Course) {
+pub fn hole_out(tab: BrowserTab, hole: Course, after: List<Shot> = []) {
   tab.click("Putt")
-  for shot in caddie.route(hole) { putt(tab, shot) }
+  for shot in caddie.route(hole, after) { putt(tab, shot) }
 }
 
 pub fn draw(tab: BrowserTab, tool: Str, from: Point, to: Point) {

@@ -2,6 +2,7 @@ import test_tabs { css, wait }
 import ./player { first_course, look_at }
 import ./rules/caddie
 import ./rules/designer
+import ./rules/rolling { Shot }
 import ./rules/samples { at }
 import ./rules/vector { Vector }
 
@@ -93,4 +94,15 @@ test "hachures are broad uphill and taper downhill" with test_tabs {
     outer = look_at(tab, at(center.x + radius * 76 / 100, center.y + 12))
     expect (inner == :inked, outer == :inked) == (slope.relief == :hill, slope.relief == :hollow)
   }
+}
+
+// The ball stops at (11100, 4888), where the rims of many scorches have built up.
+test "a line on the edge of the pool round a stopped ball earns nothing" with test_tabs {
+  tab = player.begin()
+  opening = Shot { bearing: 2700, power: 25 }
+  player.putt(tab, opening)
+  for left in [460, 480] { expect look_at(tab, at(11_100 - left, 4888)) == :browned }
+  player.draw(tab, "Wall", at(10_620, 4888), at(10_640, 4960))
+  player.hole_out(tab, first_course, after: [opening])
+  expect tab.texts(css("#findings dd")) == ["already showing", "no guess", "no guess"]
 }

@@ -10,6 +10,8 @@ import ./drawing { Frame, Pen }
 import ./ink
 import ./texture
 
+const scorch_stops = warmth.fading.map(((at, share)) => (at, "rgb(0 0 0 / {share})"))
+
 // The mask has the heat of `rolls_done` whole putts, and `ticks_done` of the next.
 pub type Browning { blank: Pen, inked: Pen, mask: Pen, rolls_done: Int = 0, ticks_done: Int = 0 }
 
@@ -32,17 +34,10 @@ pub fn Browning.catch_up(edit self, rolls: [Roll], tick: Int?) {
 }
 
 fn Browning.follow(edit self, rolled: Roll, reached: Int) {
+  stops = scorch_stops.map(it => (it.0, it.1[..]))
   for tick in @ticks_done + 1..=reached {
     warmed = warmth.scorch(rolled, tick)
-    center = Vector.of(warmed.center)
-
-    // The radius wavers with the place, which gives the track a singed edge.
-    waver =
-      (center.x / 130.0).sin() * (center.y / 170.0).cos() + ((center.x + center.y) / 310.0).sin()
-    radius = F64(warmed.radius) * (0.94 + 0.03 * waver)
-    drawing.wash(@mask, center, radius, [
-      (0.6, "rgb(0 0 0 / 0.7)"), (0.8, "rgb(0 0 0 / 0.14)"), (1.0, "transparent"),
-    ])
+    drawing.wash(@mask, Vector.of(warmed.center), warmth.singed_radius(warmed), stops)
   }
 
   @ticks_done = reached

@@ -7,9 +7,10 @@ import ./play { Play }
 import ./rolling { Shot }
 import ./vector { Vector }
 
-// Putts that hole the ball from the tee. It gives up after twelve.
-pub fn route(hole: Course) -> List<Shot> {
+// Putts that hole the ball from the tee, or from where `after` leaves it. It gives up at twelve.
+pub fn route(hole: Course, after: List<Shot> = []) -> List<Shot> {
   var game = Play(hole), shots = List<Shot>()
+  for shot in after { game.putt(shot) }
   while not game.is_holed() and shots.size < 12 {
     shot = best_shot(hole, game.ball())
     game.putt(shot)

@@ -7,6 +7,13 @@ import ./vector { Vector }
 pub const narrowest = 270
 pub const widest = 560
 
+// How much one scorch browns the paper, at each fraction of its radius. It's even as far as the
+// first of these, and fades steadily from each to the next.
+pub const fading: List<(F64, F64)> = [(0.6, 0.7), (0.8, 0.14), (1.0, 0.0)]
+
+// Nothing can be read on paper that's less brown than this, so a guess there still counts.
+const faintest_legible = 0.14
+
 // A fast ball leaves a thin sliver, and a slow one has time to warm a wide pool.
 pub fn scorch(rolled: Roll, tick: Int) -> Disc {
   require 1 <= tick < rolled.track.size
@@ -17,15 +24,36 @@ pub fn scorch(rolled: Roll, tick: Int) -> Disc {
   Disc { center, radius: (F64(widest) - 28.0 * pace.sqrt()).to_int_clamped(narrowest, widest) }
 }
 
-// Whether these putts showed any paper that's within `margin` of the place. The outer fifth of a
-// scorch is too faint to read, so the player gets the benefit of the doubt there.
+// The radius wavers with the place, which gives the track a singed edge.
+pub fn singed_radius(warmed: Disc) -> F64 {
+  center = Vector.of(warmed.center)
+  waver =
+    (center.x / 130.0).sin() * (center.y / 170.0).cos() + ((center.x + center.y) / 310.0).sin()
+  F64(warmed.radius) * (0.94 + 0.03 * waver)
+}
+
+// Whether these putts showed any paper that's within `margin` of the place. Each scorch browns a
+// share of what the others left blank, so faint rims build up where the ball is slow or comes back.
 pub fn reaches(rolls: [Roll], place: Point, margin: Length = 0) -> Bool {
+  var blank = 1.0
   for rolled in rolls {
     for tick in 1..rolled.track.size {
+      if not place.is_within(widest + margin, rolled.track[tick]) { continue }
       warmed = scorch(rolled, tick)
-      if place.is_within(warmed.radius * 4 / 5 + margin, warmed.center) { return true }
+      distance = Vector.between(warmed.center, place).length() - F64(margin)
+      blank *= 1.0 - browning_at(distance / singed_radius(warmed))
+      if 1.0 - blank >= faintest_legible { return true }
     }
   }
 
   false
+}
+
+fn browning_at(fraction_of_radius: F64) -> F64 {
+  next = fading.find_where(((fraction, _)) => fraction_of_radius < fraction) else return 0.0
+  (outer, outer_browning) = fading[next]
+  if next == 0 { return outer_browning }
+  (inner, inner_browning) = fading[next - 1]
+  inner_browning
+    + (outer_browning - inner_browning) * (fraction_of_radius - inner) / (outer - inner)
 }

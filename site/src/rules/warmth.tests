@@ -11,8 +11,16 @@ fn one_step(length: Int) -> Roll {
 
 expect [0, 25, 100].map(pace => scorch(one_step(pace), 1).radius) == [560, 420, 280]
 
+// The waver here shrinks the radius from 280 to 272, and four fifths of that is 217.8.
 test "the faint rim of a scorch doesn't count as showing" {
-  expect reaches([one_step(100)], at(1000, 1224))
-  expect not reaches([one_step(100)], at(1000, 1225))
-  expect reaches([one_step(100)], at(1000, 1225), margin: 1)
+  expect reaches([one_step(100)], at(1000, 1217))
+  expect not reaches([one_step(100)], at(1000, 1218))
+  expect reaches([one_step(100)], at(1000, 1218), margin: 1)
+  expect not reaches([one_step(100)], at(1000, 1219), margin: 1)
+}
+
+// At nine tenths of the radius, one scorch browns 7%, two 13.5% and three 19.6%.
+test "faint rims build up until they show" {
+  expect not reaches(List.filled(2, one_step(100)), at(1000, 1245))
+  expect reaches(List.filled(3, one_step(100)), at(1000, 1245))
 }
