@@ -1,10 +1,14 @@
 // A player's hands and eyes, for page tests. Places are in the paper's units.
-import test_tabs { BrowserTab, TestColor, becomes_true, css, open_tab }
+import json
+import test_tabs { BoundingBox, BrowserTab, TestColor, becomes_true, css, open_blank_tab, open_tab }
 import ./rules/caddie
 import ./rules/course { Course }
 import ./rules/designer
 import ./rules/paper { Point }
+import ./rules/play { Play }
 import ./rules/rolling { Shot }
+import ./rules/round { SavedRound }
+import ./rules/shelf { Shelf }
 import ./rules/vector { Vector }
 
 // The first sheet of the round that `begin` opens.
@@ -16,8 +20,22 @@ pub fn begin() -> BrowserTab {
   tab
 }
 
+// Opens a saved round, in a window so large that a pixel is about five units. Tabs on one round
+// follow each other, unless they're in different browsers.
+pub fn resume(saved: SavedRound, browser: Str = "tab", is_turned: Bool = false) -> BrowserTab {
+  tab = open_blank_tab(browser: browser)
+  if is_turned { tab.resize(2000, 2700) } else { tab.resize(2800, 1900) }
+  tab.store(:local, "rounds", json.encode(Shelf { rounds: [saved] }))
+  tab.visit("/?round={saved.number}")
+  tab.set_frame_rate(4)
+  tab
+}
+
 pub fn on_screen(tab: BrowserTab, place: Vector) -> (F64, F64) {
-  box = tab.bounding_box(css("#sheet"))
+  in_box(tab.bounding_box(css("#sheet")), place)
+}
+
+fn in_box(box: BoundingBox, place: Vector) -> (F64, F64) {
   (x, y) = (place.x / 12_000.0, place.y / 8000.0)
   if box.height > box.width { return ((1.0 - y) * box.width, x * box.height) }
   (x * box.width, y * box.height)
@@ -31,6 +49,23 @@ pub fn point_at(tab: BrowserTab, place: Vector) {
 pub fn color_at(tab: BrowserTab, place: Point) -> TestColor {
   (x, y) = on_screen(tab, Vector.of(place))
   tab.color_at(css("#sheet"), x, y)
+}
+
+// This is quicker than reading them one by one.
+pub fn colors_at(tab: BrowserTab, places: [Point]) -> List<TestColor> {
+  box = tab.bounding_box(css("#sheet"))
+  places.map(place => {
+    (x, y) = in_box(box, Vector.of(place))
+    tab.color_at(css("#sheet"), x, y)
+  })
+}
+
+// Whether the paper itself shows here, with no tee, track or glow of the ball over it.
+pub fn is_in_view(game: Play, place: Point) -> Bool {
+  place.has_margin(10)
+    and not place.is_within(320, game.course.plan.tee)
+    and (game.is_holed() or not place.is_within(400, game.ball()))
+    and not game.rolls.any(rolled => rolled.track.any(it => it.is_within(110, place)))
 }
 
 pub type Look = blank | browned | inked | penciled | other

@@ -1,7 +1,10 @@
 // Small layouts that are simple enough to work out by hand.
+import ./designer { RoundNumber, Sheet }
 import ./layout { Layout }
 import ./paper { Across, Down, Point }
 import ./pencil { Mark, Subject }
+import ./rolling { Shot }
+import ./round { SavedRound, Score }
 import ./wall { Wall }
 
 pub fn at(x: Across, y: Down) -> Point { Point { x, y } }
@@ -16,4 +19,10 @@ pub fn drawn(subject: Subject, from: Point, to: Point, strokes_seen: Size = 0) -
   var mark = Mark { subject, points: [from], strokes_seen }
   mark.drag_to(to)
   mark
+}
+
+// A round that has got as far as this sheet, and these putts on it.
+pub fn saved_at(number: RoundNumber, sheet: Sheet, shots: [Shot]) -> SavedRound {
+  earlier = List.filled(Int(sheet), Score { par: 5, strokes: 5, pencil: none })
+  SavedRound { number, earlier, shots, marks: [] }
 }

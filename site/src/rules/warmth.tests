@@ -1,5 +1,5 @@
 import ./rolling { Shot }
-import ./samples { at }
+import ./samples { at, lawn }
 
 fn one_step(length: Int) -> Roll {
   Roll {
@@ -23,4 +23,22 @@ test "the faint rim of a scorch doesn't count as showing" {
 test "faint rims build up until they show" {
   expect not reaches(List.filled(2, one_step(100)), at(1000, 1245))
   expect reaches(List.filled(3, one_step(100)), at(1000, 1245))
+}
+
+// Judging a cross asks this about the hole, from its center.
+test "a margin reaches a disc if any of its rim shows, and not if it's half a millimeter clear" {
+  rolls = [rolling.roll(lawn(), lawn().tee, Shot { bearing: 0, power: each(10, 40, 100) })]
+  for x in 1000..7000 by 470 {
+    for y in 4350..4800 by 7 {
+      is_reached = reaches(rolls, at(x, y), margin: 190)
+      if shows_on_rim(rolls, at(x, y), 189.0) { expect is_reached }
+      if is_reached { expect shows_on_rim(rolls, at(x, y), 210.0) }
+    }
+  }
+}
+
+fn shows_on_rim(rolls: [Roll], center: Point, radius: F64) -> Bool {
+  (63).any_below(i => {
+    reaches(rolls, (Vector.of(center) + Vector.at_angle(0.1 * F64(i)) * radius).point())
+  })
 }
