@@ -5,7 +5,7 @@ import ../rules/caddie
 import ../rules/designer { Sheet }
 import ../rules/play { Play }
 import ../rules/rolling { Shot }
-import ../rules/samples { at, saved_at }
+import ../rules/samples { all_over, saved_at }
 
 with test_tabs
 
@@ -50,23 +50,13 @@ fn is_on_the_edge(rolls: [Roll], place: Point) -> Bool {
   })
 }
 
-fn all_over() -> List<Point> {
-  List.filled_by(24 * 16, i => at(250 + 500 * (i % 24), 250 + 500 * (i / 24)))
-}
-
-fn played(game: Play, shots: [Shot]) -> Play {
-  var after = copy game
-  for shot in shots { after.putt(shot) }
-  after
-}
-
 test "the paper that looks browned is the paper that's judged so, and has the finished sheet's ink" {
   set_time_limit(120s)
   (number, sheet, putts) = openings[each(0..3)]
   shots = putts.map(((bearing, power)) => Shot { bearing, power })
   fresh = Play(designer.design(number, sheet))
   route = caddie.route(fresh.course)
-  (game, holed) = (played(fresh, shots), played(fresh, route))
+  (game, holed) = (caddie.played(fresh.course, shots), caddie.played(fresh.course, route))
   places = (astride_the_edge(game.rolls) + all_over()).filter(place => {
     [fresh, game, holed].all(it => player.is_in_view(it, place))
       and not is_on_the_edge(game.rolls, place)
@@ -80,7 +70,7 @@ test "the paper that looks browned is the paper that's judged so, and has the fi
   track = game.rolls.flat_map(it => it.track)
   for i, place in places {
     share = F64(blank[i].b - shown[i].b) / F64(blank[i].b - whole[i].b)
-    expect (place, share >= legible) == (place, warmth.reaches(game.rolls, place))
+    expect (share >= legible) == warmth.reaches(game.rolls, place)
 
     // Whatever shows is the finished sheet, mixed with the blank one.
     expect (F64(blank[i].r - shown[i].r) - share * F64(blank[i].r - whole[i].r)).abs() < 4.0

@@ -9,8 +9,7 @@ import ./vector { Vector }
 
 // Putts that hole the ball from the tee, or from where `after` leaves it. It gives up at twelve.
 pub fn route(hole: Course, after: List<Shot> = []) -> List<Shot> {
-  var game = Play(hole), shots = List<Shot>()
-  for shot in after { game.putt(shot) }
+  var game = played(hole, after), shots = List<Shot>()
   while not game.is_holed() and shots.size < 12 {
     shot = best_shot(hole, game.ball())
     game.putt(shot)
@@ -18,6 +17,12 @@ pub fn route(hole: Course, after: List<Shot> = []) -> List<Shot> {
   }
 
   shots
+}
+
+pub fn played(hole: Course, shots: [Shot]) -> Play {
+  var game = Play(hole)
+  for shot in shots { game.putt(shot) }
+  game
 }
 
 fn best_shot(hole: Course, lie: Point) -> Shot {

@@ -26,3 +26,8 @@ pub fn saved_at(number: RoundNumber, sheet: Sheet, shots: [Shot]) -> SavedRound 
   earlier = List.filled(Int(sheet), Score { par: 5, strokes: 5, pencil: none })
   SavedRound { number, earlier, shots, marks: [] }
 }
+
+// A grid that covers the sheet.
+pub fn all_over() -> List<Point> {
+  List.filled_by(24 * 16, i => at(250 + 500 * (i % 24), 250 + 500 * (i / 24)))
+}
