@@ -1,6 +1,6 @@
 // One hole of golf: its course, the putts so far, and the pencil marks.
 import ./course { Course }
-import ./layout { ball_fits, hole_radius }
+import ./layout { ball_fits, ball_radius, hole_radius }
 import ./paper { Point }
 import ./pencil { Mark }
 import ./rolling { Roll, Shot }
@@ -13,6 +13,10 @@ pub type Play {
   // The ball has never been in a wall or off the paper.
   claim every rolled in @rolls {
     every place in rolled.track { ball_fits(@course.plan, place) }
+  }
+  // Nor has it hopped a wall, since each place is under the ball as it lay a tick before.
+  claim every rolled in @rolls {
+    every i in 1..rolled.track.size { rolled.track[i].is_within(ball_radius, rolled.track[i - 1]) }
   }
 
 pub fn Play.new(take course: Course) -> Play {
@@ -33,6 +37,9 @@ pub fn Play.putt(edit self, shot: Shot) {
   // No track is lost or changed, and the new one starts where the ball lay.
   claim every i in 0..old @rolls.size { identical(@rolls[i], (old @rolls)[i]) }
   claim old @is_holed() or @rolls[old @rolls.size].track[0] == old @ball()
+
+  // It's the roll of the shot that was given, which the pencil has no part in.
+  claim old @is_holed() or @rolls == old @rolls + [rolling.roll(@course.plan, old @ball(), shot)]
 
   // The ball then lies at the end of that track.
   claim old @is_holed() or @rolls[old @rolls.size].track.last() == @ball()

@@ -35,7 +35,7 @@ pub fn Roll.last_tick(self) -> Int { @track.size - 1 }
 pub fn Roll.end(self) -> Point { @track[@track.size - 1] }
 
 pub fn roll(plan: Layout, start: Point, shot: Shot) -> Roll {
-  claim result.track[0] == start
+  claim result.shot == shot and result.track[0] == start
   claim if ball_fits(plan, start) {
     every place in result.track { ball_fits(plan, place) }
   }

@@ -58,6 +58,14 @@ pub fn Round.is_on_last_sheet(self) -> Bool { @earlier.size == sheet_count - 1 }
 pub fn Round.putt(edit self, shot: Shot) {
   claim @hole.strokes() == old @hole.strokes() + (if old @hole.is_holed() { 0 } else { 1 })
   claim identical(@earlier, old @earlier) and @number == old @number
+  claim identical(@hole.marks, old @hole.marks)
+
+  // The one new track is the roll of this shot, from where the ball lay.
+  claim if old @hole.is_holed() {
+    identical(self, old self)
+  } else {
+    @hole.rolls == old @hole.rolls + [rolling.roll(@hole.course.plan, old @hole.ball(), shot)]
+  }
 
   @hole.putt(shot)
 }
@@ -65,8 +73,20 @@ pub fn Round.putt(edit self, shot: Shot) {
 pub fn Round.set_marks(edit self, marks: [Mark]) {
   claim identical(@hole.rolls, old @hole.rolls)
   claim identical(@earlier, old @earlier) and @number == old @number
+  claim if old @hole.is_holed() { identical(self, old self) } else { @hole.marks == marks }
 
   @hole.set_marks(marks)
+}
+
+// This is here for its claim, which is about the two calls that the page makes.
+pub fn pencil_never_affects_the_ball(before: Round, marks: [Mark], shot: Shot) -> Bool {
+  claim result
+
+  var plain = copy before, penciled = copy before
+  penciled.set_marks(marks)
+  plain.putt(shot)
+  penciled.putt(shot)
+  plain.hole.rolls == penciled.hole.rolls
 }
 
 // The scores of all the sheets that have been holed.
