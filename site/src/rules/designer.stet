@@ -32,6 +32,8 @@ const tries_to_place = 60
 
 // The round's number and the sheet decide the whole course.
 pub fn design(round: RoundNumber, sheet: Sheet) -> Course {
+  claim not result.plan.hole.is_within(least_distance, result.plan.tee)
+
   var rng = random.stream(round, Int(sheet))
   loop {
     if Course.of(propose(edit rng, sheet)) is some(accepted) { return accepted }
@@ -39,6 +41,8 @@ pub fn design(round: RoundNumber, sheet: Sheet) -> Course {
 }
 
 fn propose(edit rng: Rng, sheet: Sheet) -> Layout {
+  claim not result.hole.is_within(least_distance, result.tee)
+
   tee = Point {
     x: if rng.chance(0.5) { tee_inset } else { paper.width - tee_inset },
     y: if rng.chance(0.5) { tee_inset } else { paper.height - tee_inset },

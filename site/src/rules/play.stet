@@ -18,6 +18,15 @@ pub type Play {
   claim every rolled in @rolls {
     every i in 1..rolled.track.size { rolled.track[i].is_within(ball_radius, rolled.track[i - 1]) }
   }
+  // Each track is the roll of its shot from where the last one ended, and none starts in the hole.
+  claim every i in 0..@rolls.size {
+    @rolls[i] == rolling.roll(@course.plan, lie_after(@course, @rolls, i), @rolls[i].shot)
+      and not lie_after(@course, @rolls, i).is_within(hole_radius, @course.plan.hole)
+  }
+
+spec fn lie_after(course: Course, rolls: [Roll], strokes: Int) -> Point {
+  if strokes == 0 { course.plan.tee } else { rolls[strokes - 1].end() }
+}
 
 pub fn Play.new(take course: Course) -> Play {
   claim result.strokes() == 0 and result.ball() == course.plan.tee
@@ -65,4 +74,39 @@ pub fn pencil_never_affects_the_ball(before: Play, marks: [Mark], shot: Shot) ->
   plain.putt(shot)
   penciled.putt(shot)
   plain.rolls == penciled.rolls
+}
+
+// Plays a hole again. The marks go on first, since the last shot may hole the ball.
+pub fn Play.replay(take course: Course, marks: [Mark], shots: [Shot]) -> Play {
+  claim result.course == course
+  claim course.plan.tee.is_within(hole_radius, course.plan.hole) or result.marks == marks
+  claim has_played(result, shots)
+
+  var game = Play(course)
+  game.set_marks(marks)
+  for shot in shots { game.putt(shot) }
+  game
+}
+
+// Each shot is one stroke, in order, until the ball drops.
+pub spec fn has_played(game: Play, shots: [Shot]) -> Bool {
+  game.strokes() <= shots.size
+    and (game.strokes() == shots.size or game.is_holed())
+    and every i in 0..game.strokes() { game.rolls[i].shot == shots[i] }
+}
+
+pub proof fn replays_exactly(game: Play, again: Play) {
+  require again.course == game.course, has_played(again, game.rolls.map(it => it.shot))
+  claim again.rolls == game.rolls
+
+  same_shots_give_same_tracks(game, again, again.strokes())
+}
+
+// The course and the shots decide the tracks, which is why a save needs no more than those.
+proof fn same_shots_give_same_tracks(first: Play, second: Play, strokes: Size) {
+  require first.course == second.course, strokes <= first.strokes(), strokes <= second.strokes()
+  require every i in 0..strokes { first.rolls[i].shot == second.rolls[i].shot }
+  claim every i in 0..strokes { first.rolls[i] == second.rolls[i] }
+
+  if strokes > 0 { same_shots_give_same_tracks(first, second, strokes - 1) }
 }

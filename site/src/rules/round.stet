@@ -45,11 +45,31 @@ pub fn Round.saved(self) -> SavedRound {
 
 // This is none if what was saved doesn't hang together.
 pub fn Round.resume(saved: SavedRound) -> Round? {
-  var hole = Play(design(saved.number, try Sheet.all.get(saved.earlier.size)))
-  hole.set_marks(saved.marks)
-  for shot in saved.shots { hole.putt(shot) }
+  claim if result is some(round) {
+    round.number == saved.number
+      and round.earlier == saved.earlier
+      and round.hole.marks == saved.marks
+      and play.has_played(round.hole, saved.shots)
+  }
+
+  course = design(saved.number, try Sheet.all.get(saved.earlier.size))
+  hole = Play.replay(course, saved.marks, saved.shots)
   if saved.marks.any(it => it.strokes_seen > hole.strokes()) { return none }
   Round { number: saved.number, earlier: saved.earlier, hole }
+}
+
+// This is here for its claim: a round comes back exactly as it was saved, with every stroke and
+// track. It's refused only for a mark that's dated after the last putt.
+pub fn saved_and_resumed(round: Round) -> Round? {
+  claim if every mark in round.hole.marks { mark.strokes_seen <= round.hole.strokes() } {
+    result == some(round)
+  } else {
+    result is none
+  }
+
+  saved = round.saved()
+  proof play.replays_exactly(round.hole, Play.replay(round.hole.course, saved.marks, saved.shots))
+  Round.resume(saved)
 }
 
 pub fn Round.sheet(self) -> Sheet { Sheet.all[@earlier.size] }

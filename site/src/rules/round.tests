@@ -1,5 +1,5 @@
 import ./caddie
-import ./samples { at, drawn }
+import ./samples { at, drawn, saved_at }
 
 test "a sheet can't be skipped, and the round ends after the sixth" {
   var round = Round(7), taken = List<Size>()
@@ -42,4 +42,23 @@ test "a seventh sheet, or a mark from the future, isn't resumed" {
   too_late = drawn(:wall, at(0, 0), at(500, 0), strokes_seen: 1)
   expect Round.resume(SavedRound { ..saved, earlier: six }) is none
   expect Round.resume(SavedRound { ..saved, marks: [too_late] }) is none
+}
+
+test "a later sheet comes back holed, with its guesses" {
+  var round = Round.resume(saved_at(7, :dispatch, [])) else panic("it was refused")
+  round.set_marks([drawn(:hole, at(500, 500), at(500, 500))])
+  for shot in caddie.route(round.hole.course) { round.putt(shot) }
+  expect round.hole.is_holed()
+  expect Round.resume(json.decode<SavedRound>(json.encode(round.saved()))) == round
+}
+
+// No proof compares two versions of the program, so these places were recorded. If they move, the
+// generator or the physics has changed under saves and links, and game.stet needs a new storage
+// key.
+test "a round that an earlier version saved leaves the ball where it was" {
+  shots = [(450, 100), (2000, 70), (3100, 85)].map(((bearing, power)) => Shot { bearing, power })
+  expect Sheet.all.filter_map(sheet => Round.resume(saved_at(42, sheet, shots))?.hole.ball()) == [
+    at(1141, 1255), at(11_127, 5565), at(6927, 2507), at(8984, 1091), at(8693, 1270),
+    at(7069, 2782),
+  ]
 }
