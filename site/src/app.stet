@@ -14,6 +14,9 @@ import ./sheet { SheetOfPaper }
 import ./sound
 import ./toolbar { Toolbar }
 
+// No handler or task putts except through this one action, so the pencil and Undo never do.
+claim never uses round.Round.putt except [game.putt]
+
 live is_untouched = game.hole.strokes() == 0 and hand.marks.is_empty() and hand.aim is none
 
 live could_start_guessing =

@@ -33,6 +33,9 @@ pub live can_undo = @is_players_turn and @pencil_history.can_undo()
 // A putt's outcome is known as it's struck, but the card mustn't tell before the sheet does.
 pub live scores = if @is_revealed { @current.scores() } else { @current.earlier }
 
+// A round that broke this couldn't be resumed.
+tested claim @current.hole.marks.all(it => it.strokes_seen <= @current.hole.strokes())
+
 fn resting_phase(shown: Round) -> Phase {
   if shown.hole.is_holed() { :revealed } else { :at_rest }
 }

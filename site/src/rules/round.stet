@@ -31,6 +31,9 @@ pub type Round {
   claim @hole.course == design(@number, Sheet.all[@earlier.size])
 
 pub fn Round.new(number: RoundNumber) -> Round {
+  claim result.number == number and result.earlier.is_empty()
+  claim result.hole.strokes() == 0 and result.hole.marks.is_empty()
+
   Round { number, earlier: [], hole: Play(design(number, Sheet.all[0])) }
 }
 
@@ -118,9 +121,12 @@ pub fn Round.scores(self) -> List<Score> {
 
 // This does nothing before the ball has dropped, or after the last sheet.
 pub fn Round.next_sheet(edit self) {
+  claim @number == old @number
   claim if old @hole.is_holed() and not old @is_on_last_sheet() {
     @earlier.map(it => it.strokes) == (old @earlier).map(it => it.strokes) + [old @hole.strokes()]
       and @hole.strokes() == 0
+      and @hole.marks.is_empty()
+      and @earlier[..old @earlier.size] == old @earlier
   } else {
     identical(self, old self)
   }

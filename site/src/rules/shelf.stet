@@ -10,10 +10,17 @@ pub data Shelf { rounds: List<SavedRound> = [] }
 pub Shelf is Json
 
 pub fn Shelf.find(self, number: RoundNumber) -> SavedRound? {
+  claim if result is some(saved) { saved.number == number and @rounds.has(saved) }
+
   @rounds.first_where(it => it.number == number)
 }
 
 pub fn Shelf.put(edit self, saved: SavedRound) {
+  claim @find(saved.number) == some(saved)
+
+  // Another round may drop off the end, but is never changed.
+  claim every kept in @rounds { kept == saved or (old @rounds).has(kept) }
+
   @rounds.retain(it => it.number != saved.number)
   @rounds.insert(0, saved)
   @rounds.truncate(rounds_kept)
