@@ -1,5 +1,8 @@
-import test_tabs { css, open_blank_tab, open_tab, wait }
+import json
+import random
+import test_tabs { BrowserTab, css, open_blank_tab, open_tab, wait }
 import ./player { look_at, strokes }
+import ./rules/caddie
 import ./rules/samples { at }
 
 with test_tabs
@@ -76,4 +79,31 @@ test "a bad link, damaged storage and a full disk still give a game" {
   tab.set_frame_rate(4)
   player.putt(tab, gentle)
   expect strokes(tab) == "1"
+}
+
+fn saved_in(tab: BrowserTab) -> round.SavedRound {
+  json.decode<Shelf>(tab.stored(:local, "rounds") else panic("nothing is saved")).rounds[0]
+}
+
+// The proofs start at Round.putt. This covers the way there from the player's hand.
+test "however much is penciled, erased, undone or reloaded, the ball gets the shots that were aimed" {
+  set_time_limit(180s)
+  var rng = random.new(each(1, 2)), shots = List<Shot>()
+  tab = player.begin()
+  for _ in 0..8 {
+    for tool in ["Erase", "Wall", "Slope", "Hole", "Ruler", "Wall"] {
+      (x, y) = (rng.between(500, 11_000), rng.between(500, 7000))
+      player.draw(tab, tool, at(x, y), at(x + 500, y + 500))
+    }
+
+    tab.click("Putt")
+    shot = Shot { bearing: rng.below(3600), power: rng.between(10, 100) }
+    player.putt(tab, shot)
+    shots.push(shot)
+    if rng.chance(0.5) { tab.click("Undo") } else { tab.reload() }
+    expect saved_in(tab).shots == shots and strokes(tab) == "{shots.size}"
+    expect player.is_brass(tab, caddie.played(player.first_course, shots).ball())
+  }
+
+  expect saved_in(tab).marks.size > 20
 }

@@ -8,6 +8,7 @@ import ./rules/paper { Point }
 import ./rules/play { Play }
 import ./rules/rolling { Shot }
 import ./rules/round { SavedRound }
+import ./rules/samples { at }
 import ./rules/shelf { Shelf }
 import ./rules/vector { Vector }
 
@@ -76,6 +77,11 @@ pub fn look_at(tab: BrowserTab, place: Point) -> Look {
   if color.r > 170 and color.g > 110 and color.b < 150 { return :browned }
   if 60 < color.r < 170 and color.b > color.r - 20 { return :penciled }
   if color.r > color.b + 15 and color.g < 90 { :inked } else { :other }
+}
+
+pub fn is_brass(tab: BrowserTab, ball: Point) -> Bool {
+  color = color_at(tab, at(ball.x + 50, ball.y + 50))
+  color.r > 160 and color.b < 60
 }
 
 pub fn pull_back(tab: BrowserTab, shot: Shot) {

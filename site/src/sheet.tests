@@ -1,6 +1,5 @@
 import test_tabs { BrowserTab, css, wait }
-import ./player { first_course, look_at }
-import ./rules/paper { Point }
+import ./player { first_course, is_brass, look_at }
 import ./rules/rolling { Shot }
 import ./rules/samples { at }
 
@@ -51,11 +50,6 @@ test "on a phone the sheet is turned on end, before or after a putt" {
   box = tab.bounding_box(css("#sheet"))
   expect box.height > box.width and not tab.overflows_horizontally(css("html"))
   expect_just_the_sliver(tab)
-}
-
-fn is_brass(tab: BrowserTab, ball: Point) -> Bool {
-  color = player.color_at(tab, at(ball.x + 50, ball.y + 50))
-  color.r > 160 and color.b < 60
 }
 
 test "the aim points where the ball will go, and the ball is drawn where it stops" {
