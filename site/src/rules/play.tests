@@ -34,3 +34,13 @@ test "a guess can't be changed after the ball has dropped" {
   play.set_marks([drawn(:hole, at(4000, 4000), at(4000, 4000))])
   expect play.marks.is_empty()
 }
+
+test "the ball drops if its center crosses the hole's rim, and not if it stops just outside" {
+  end = rolling.roll(lawn(), lawn().tee, firm).end()
+  (aside, drops) = each((189, true), (191, false))
+  hole = at(end.x - each(0, 300), 4000 + aside)
+  var play = Play(Course.of(Layout { ..lawn(), hole }) else panic("it was rejected"))
+  play.putt(firm)
+  expect play.is_holed() == drops
+  expect drops or play.ball() == end
+}

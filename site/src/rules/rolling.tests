@@ -80,3 +80,46 @@ test "the ball doesn't creep where a hill's pull just matches the friction" {
     lie = rolled.end()
   }
 }
+
+// The ink is tested against these same edges, in picture/ink.tests.
+test "sand, slopes and walls act on the ball up to their edges, and no further" {
+  (gap, is_touched) = each((-12, true), (3, false))
+  area = Disc { center: at(3000, 5000 + gap), radius: 1000 }
+  wall_end = at(3000, 4000 + 120 + 60 + gap)
+  plan = each(
+    Layout { ..lawn(), sand: [area] },
+    Layout { ..lawn(), slopes: [Slope { area, relief: :hill }] },
+    Layout { ..lawn(), slopes: [Slope { area, relief: :hollow }] },
+    lawn([wall_between(wall_end, wall_end)]),
+    lawn([wall_between(wall_end, at(3000, 8000))]),
+    lawn([wall_between(at(3000, 8000), wall_end)]),
+  )
+  expect (putt_right(plan, 40) != putt_right(lawn(), 40)) == is_touched
+}
+
+// A step is at most a ball's radius, so from further off than this the next can't touch anything.
+fn is_near_ink(plan: Layout, place: Point) -> Bool {
+  discs = plan.sand + plan.slopes.map(it => it.area)
+  discs.any(it => place.is_within(it.radius + 1, it.center))
+    or plan.walls.any(it => not it.clears(place, 2 * ball_radius + 3))
+}
+
+test "on a real course the ball rolls as on bare paper until it meets ink" (
+  round: RoundNumber,
+  sheet: Sheet,
+  shots: [Shot; 5],
+) {
+  plan = designer.design(round, sheet).plan
+  var lie = plan.tee
+  for shot in shots {
+    rolled = roll(plan, lie, shot)
+    on_bare = roll(Layout { tee: plan.tee, hole: plan.hole }, lie, shot)
+    if rolled.track.find_where(it => is_near_ink(plan, it)) is some(met) {
+      expect rolled.track[..=met] == on_bare.track[..=met]
+    } else {
+      expect rolled == on_bare
+    }
+
+    lie = rolled.end()
+  }
+}
