@@ -30,28 +30,35 @@ as 300 by 200 mm. A wall line scores the share of its length that's within 6 mm 
 slope line the share that's on a slope. A cross within 5 mm of the hole's center scores 100%, and
 loses 2 for each further millimeter. The card's Pencil column is the mean over the kinds that you
 guessed. What you draw on browned paper doesn't count, and nor does a cross once any of the hole
-has shown.
+has shown. Paper counts as browned once it's 14% of the way from blank to brown, so a guess on the
+faintest fringe of a track is still a guess.
 
 ## The rules that it keeps
 
-The claims are in site/src/rules. They hold for calls that return, and none covers the handlers or
-the drawing, which have page tests.
+The claims are in site/src/rules, and hold for calls that return. They stop at `Round`, which the
+page calls to putt, pencil, save and move on. The handlers and the drawing have page tests.
 
 **The course is fixed before the first stroke.**
 - Proved: no putt or pencil mark changes it, and it's always the one that the generator gives for
-  the round's number and the sheet, in a resumed round too.
+  the round's number and the sheet, in a resumed round too. Moving on keeps the round's number.
 
 **Revealed ink is truthful.**
-- Only tested. The course is drawn from the layout that the ball rolls on, and shows through a mask
-  of where the ball has been. Page tests read pixels back for the walls, slopes, sand, arrows and
-  hole, and for paper that should still be blank.
-- Proved: no point of a track overlaps a wall or the paper's edge, and the points are at most a
-  ball's radius apart, which is too little to hop a wall.
-- Only tested: how the ball bounces, turns, slows and drops.
+- Only tested: that the ink has the right place and size. Page tests read pixels back on 13 courses,
+  which cover all six sheets, flat and on end. They look 0.3 mm to each side of the edges of the
+  walls and the hole, just inside and outside the sand and the slopes, along the arrows, and over
+  open ground.
+- Only tested: that a sliver has the finished sheet's ink, and that paper away from the tracks stays
+  blank.
+- Only tested: that the ball meets walls, slopes, sand and the hole at those same edges and nowhere
+  else, and how it then bounces, turns, slows and drops.
+- Proved, of every track in a round: no point overlaps a wall or the paper's edge, and the points
+  are at most a ball's radius apart, which is too little to hop a wall.
 
 **Pencil guesses never affect the ball.**
-- Proved: whatever is penciled first, a putt takes exactly the same track. Marks can't be changed
-  once the ball has dropped.
+- Proved: a putt's track is what the physics gives for the course, the ball's place and the shot.
+  So whatever is penciled first, it's exactly the same. Marks can't be changed once the ball has
+  dropped.
+- Only tested: that the page passes on the shot that was aimed, however many marks there are.
 
 **The generator rejects any layout without a ball-wide passage.**
 - Proved: every course has a chain of overlapping discs from the tee to the hole, and at every point
@@ -63,9 +70,21 @@ the drawing, which have page tests.
 **Each putt adds exactly one stroke.**
 - Proved: until the ball drops, a putt adds one stroke and starts where the ball lay. After that it
   does nothing. The pencil adds none, and moving to the next sheet keeps the count.
+- Checked by the compiler: only one action on the page, `game.putt`, can call `Round.putt`.
 - Only tested: that one gesture is one putt, and an interrupted one is none.
 
-Judging guesses, par, the scorecard and saving are only tested. The sounds run in the tests, but
+**A reload doesn't take back a putt.**
+- Proved: resuming what a round saved gives exactly that round, with its strokes, tracks, marks and
+  earlier scores. The exception is a round with a mark that's dated after its last putt, which is
+  refused. The round that was saved last is the one that's found under its number.
+- Only tested: that the page never makes such a mark, that it saves after each change, and the trip
+  through JSON and the browser's storage.
+
+**What's drawn on browned paper doesn't count.**
+- Only tested. The picture and the judging take each scorch's size and fading from
+  rules/warmth.stet, and a page test finds that they agree to within half a millimeter.
+
+The rest of the judging, par and the scorecard are only tested. The sounds run in the tests, but
 nothing checks how they sound.
 
 ## The code
@@ -78,7 +97,8 @@ nothing checks how they sound.
 | The other files | Views, keys and sound. |
 
 A saved round is its number and its shots. So a change to the generator or the physics changes
-rounds in progress and shared links, and should come with a new storage key.
+rounds in progress and shared links, and should come with a new storage key. A test in
+rules/round.tests replays one recorded round, to notice that.
 
 It uses Stet's look, icons, dialog, toasts, tooltips, shortcuts, data_table and undo. It leaves
 extra/zoomable, whose drag would compete with putting and drawing. The whole sheet always fits the
