@@ -3,7 +3,7 @@ import random
 import test_tabs { BrowserTab, css, open_blank_tab, open_tab, wait }
 import ./player { look_at, strokes }
 import ./rules/caddie
-import ./rules/samples { at }
+import ./rules/samples { at, first_edition_text }
 
 with test_tabs
 
@@ -83,6 +83,18 @@ test "a bad link, damaged storage and a full disk still give a game" {
 
 fn saved_in(tab: BrowserTab) -> round.SavedRound {
   json.decode<Shelf>(tab.stored(:local, "rounds") else panic("nothing is saved")).rounds[0]
+}
+
+test "a round that the first edition saved goes on, and each putt keeps its own edition" {
+  tab = open_blank_tab()
+  tab.store(:local, "rounds", first_edition_text(1, :postcard, [gentle]))
+  tab.visit("/")
+  tab.set_frame_rate(4)
+  player.putt(tab, gentle)
+  tab.reload()
+  player.putt(tab, gentle)
+  expect tab.texts(css(".tally dd")) == ["2 of 6", "5", "3"]
+  expect saved_in(tab).shots.map(it => it.edition) == [:first, :second, :second]
 }
 
 // The proofs start at Round.putt. This covers the way there from the player's hand.

@@ -20,6 +20,9 @@ const grip = 1.5
 // A bounce leaves this gap, so that rounding can't put the ball back in the wall.
 const slack = 2.0
 
+// Every new putt is of the second edition. The first is only for replaying the ones that it saved.
+pub type Edition = first | second
+
 pub data Ball { position: Vector, velocity: Vector }
 
 // Slopes pull the ball, and friction slows it, to a stop if it can.

@@ -1,6 +1,6 @@
 // A putt is worked out whole when it's struck, and the page then plays it back.
 import json { Json }
-import ./forces { Ball }
+import ./forces { Ball, Edition }
 import ./layout { Layout, ball_fits, ball_radius, hole_radius }
 import ./paper { Point }
 import ./vector { Vector }
@@ -16,8 +16,19 @@ const softest_knock = 250.0
 // In tenths of a degree, clockwise from the right.
 pub type Bearing = Int where 0 <= it < 3600
 pub type Power = Int where 1 <= it <= 100
-pub data Shot { bearing: Bearing, power: Power }
-pub Shot is Json
+
+// A save has only the shots, so each says which edition of the physics gave its track.
+pub data Shot { bearing: Bearing, power: Power, edition: Edition = :second }
+
+pub Shot is Json {
+  version = 2
+  fn upgrade(take old: ShotV1) -> Shot {
+    Shot { bearing: old.bearing, power: old.power, edition: :first }
+  }
+}
+
+data ShotV1 { bearing: Bearing, power: Power }
+pub ShotV1 is Json
 
 pub fn Shot.toward(direction: Vector, power: Power) -> Shot {
   tenths = (direction.angle().to_degrees() * 10.0).round().to_int_clamped(-1800, 1800)

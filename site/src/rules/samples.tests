@@ -27,6 +27,15 @@ pub fn saved_at(number: RoundNumber, sheet: Sheet, shots: [Shot]) -> SavedRound 
   SavedRound { number, earlier, shots, marks: [] }
 }
 
+// What the first edition wrote for a shelf that had just `saved_at(number, sheet, shots)`.
+pub fn first_edition_text(number: RoundNumber, sheet: Sheet, shots: [Shot]) -> Text {
+  earlier = List.filled(Int(sheet), Text(`{"par":5,"strokes":5,"pencil":null}`)).join(",")
+  putts = shots.map(it => "\{\"bearing\":{it.bearing},\"power\":{it.power}}").join(",")
+  """
+    \{"rounds":[\{"number":{number},"earlier":[{earlier}],"shots":[{putts}],"marks":[]}]}
+    """
+}
+
 // A grid that covers the sheet.
 pub fn all_over() -> List<Point> {
   List.filled_by(24 * 16, i => at(250 + 500 * (i % 24), 250 + 500 * (i / 24)))

@@ -7,7 +7,7 @@ const rounds_kept = 12
 
 // The round that was played last comes first.
 pub data Shelf { rounds: List<SavedRound> = [] }
-pub Shelf is Json
+pub Shelf is Json { is_saved = true }
 
 pub fn Shelf.find(self, number: RoundNumber) -> SavedRound? {
   claim if result is some(saved) { saved.number == number and @rounds.has(saved) }
