@@ -123,3 +123,12 @@ test "on a real course the ball rolls as on bare paper until it meets ink" (
     lie = rolled.end()
   }
 }
+
+// This putt from the tee comes off the paper's edge, and runs straight up the hill.
+test "a ball that runs out of speed halfway up a hill rolls back down" {
+  plan = designer.design(1, :note).plan
+  hill = plan.slopes[1].area
+  rolled = roll(plan, plan.tee, Shot { bearing: 3050, power: 40 })
+  expect rolled.track.any(it => it.is_within(hill.radius * 2 / 3, hill.center))
+  expect not rolled.end().is_within(hill.radius * 9 / 10, hill.center)
+}
