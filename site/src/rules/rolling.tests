@@ -132,3 +132,37 @@ test "a ball that runs out of speed halfway up a hill rolls back down" {
   expect rolled.track.any(it => it.is_within(hill.radius * 2 / 3, hill.center))
   expect not rolled.end().is_within(hill.radius * 9 / 10, hill.center)
 }
+
+// The ground is under a third of its steepest here, or else a wall or an edge is in the way down.
+fn could_lie_at(plan: Layout, place: Point) -> Bool {
+  plan.slopes.all(slope => {
+    outward = Vector.between(slope.area.center, place)
+    downhill = outward.with_length(if slope.relief == :hill { 10.0 } else { -10.0 })
+    not (0.09 < outward.length() / F64(slope.area.radius) < 0.91)
+      or not plan.has_room((Vector.of(place) + downhill).point(), ball_radius)
+  })
+}
+
+type Aside = Int where -1000 <= it <= 1000
+
+test "however a putt meets a slope, the ball stops only where it could lie" (
+  relief: Relief,
+  aside: Aside,
+) {
+  area = Disc { center: at(3000, 4000 + aside), radius: 1000 }
+  plan = Layout { ..lawn(), slopes: [Slope { area, relief }] }
+  for power in 14..=40 { expect could_lie_at(plan, putt_right(plan, power).end()) }
+}
+
+test "on a real course the ball stops only where it could lie" (
+  round: RoundNumber,
+  sheet: Sheet,
+  shots: [Shot; 5],
+) {
+  plan = designer.design(round, sheet).plan
+  var lie = plan.tee
+  for shot in shots {
+    lie = roll(plan, lie, Shot { ..shot, edition: :second }).end()
+    expect could_lie_at(plan, lie)
+  }
+}
