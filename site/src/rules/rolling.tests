@@ -166,3 +166,9 @@ test "on a real course the ball stops only where it could lie" (
     expect could_lie_at(plan, lie)
   }
 }
+
+test "a ball that a hill presses against the paper's edge stops there" {
+  plan = designer.design(1, :love_letter).plan
+  rolled = roll(plan, at(711, 7214), Shot { bearing: 453, power: 27 })
+  expect rolled.end().y > 7870 and rolled.track.size < 4 * ticks_a_second
+}
