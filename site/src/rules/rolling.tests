@@ -1,6 +1,7 @@
 import ./designer { RoundNumber, Sheet }
 import ./layout { Disc, Relief, Slope }
 import ./samples { at, lawn, wall_between }
+import ./wall { Wall }
 
 fn putt_right(plan: Layout, power: Power) -> Roll {
   roll(plan, plan.tee, Shot { bearing: 0, power })
@@ -171,4 +172,29 @@ test "a ball that a hill presses against the paper's edge stops there" {
   plan = designer.design(1, :love_letter).plan
   rolled = roll(plan, at(711, 7214), Shot { bearing: 453, power: 27 })
   expect rolled.end().y > 7870 and rolled.track.size < 4 * ticks_a_second
+}
+
+// Whether it spends a whole second within a millimeter of where it stops.
+fn dawdles(rolled: Roll) -> Bool {
+  rolled.track.size > ticks_a_second
+    and rolled.track[rolled.track.size - ticks_a_second..].all(it => it.is_within(40, rolled.end()))
+}
+
+type Radius = Int where 800 <= it <= 1200
+type Gap = Int where 0 <= it <= 150
+
+test "between a slope and a wall or an edge, the ball stops promptly, and where it could lie" (
+  relief: Relief,
+  radius: Radius,
+  gap: Gap,
+  has_wall: Bool,
+) {
+  face = if has_wall { 6940 } else { paper.height }
+  area = Disc { center: at(6000, face - gap - radius), radius }
+  walls: List<Wall> = if has_wall { [wall_between(at(0, 7000), at(12_000, 7000))] } else { [] }
+  plan = Layout { ..lawn(walls), slopes: [Slope { area, relief }] }
+  for power in 1..=15 {
+    rolled = roll(plan, at(5400, face - 130), Shot { bearing: 0, power })
+    expect not dawdles(rolled) and could_lie_at(plan, rolled.end())
+  }
 }
