@@ -96,9 +96,11 @@ nothing checks how they sound.
 | game.stet, hand.stet | The round's state, and the player's gestures. |
 | The other files | Views, keys and sound. |
 
-A saved round is its number and its shots. So a change to the generator or the physics changes
-rounds in progress and shared links, and should come with a new storage key. A test in
-rules/round.tests replays one recorded round, to notice that.
+A saved round is its number and its shots, and each shot names the edition of the physics that it
+was played with. So a change to the physics needs a new edition in rules/forces.stet, and has to
+leave the earlier ones as they are. A change to the generator changes rounds in progress and shared
+links, and should come with a new storage key. Tests in rules/round.tests and rules/shelf.tests
+replay recorded rounds, to notice either.
 
 It uses Stet's look, icons, dialog, toasts, tooltips, shortcuts, data_table and undo. It leaves
 extra/zoomable, whose drag would compete with putting and drawing. The whole sheet always fits the

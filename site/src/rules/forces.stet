@@ -20,24 +20,46 @@ const grip = 1.5
 // A bounce leaves this gap, so that rounding can't put the ball back in the wall.
 const slack = 2.0
 
+// A ball leans on whatever is this near below it, which has to be more than the slack.
+const leaning_distance = 5.0
+
 // Every new putt is of the second edition. The first is only for replaying the ones that it saved.
 pub type Edition = first | second
 
-pub data Ball { position: Vector, velocity: Vector }
+pub data Ball { position: Vector, velocity: Vector, edition: Edition }
 
 // Slopes pull the ball, and friction slows it, to a stop if it can.
 pub fn Ball.coast(edit self, plan: Layout, seconds: F64) {
-  var downhill = Vector {}
-  for slope in plan.slopes { downhill += pull(slope, @position) }
-  @velocity += downhill * seconds
-
-  here = @position.point()
-  friction = if plan.sand.any(it => it.covers(here)) { sand_friction } else { paper_friction }
+  @velocity += @downhill(plan) * seconds
   speed = @velocity.length()
-  is_held = speed < crawl and downhill.length() < friction * grip
-  slowed = if is_held { 0.0 } else { max(0.0, speed - (friction + drag * speed) * seconds) }
+  is_held = speed < crawl and @has_footing(plan)
+  slowed = if is_held { 0.0 } else { max(0.0, speed - (@friction(plan) + drag * speed) * seconds) }
   @velocity = @velocity.with_length(slowed)
   @position += @velocity * seconds
+}
+
+// A ball that has run straight up a slope also has no speed for a moment, and then comes back.
+pub fn Ball.has_stopped(self, plan: Layout) -> Bool {
+  @velocity.length() == 0.0 and (@edition == :first or @has_footing(plan))
+}
+
+// Whether the ground is gentle enough to hold the ball, or it leans on a wall or an edge.
+fn Ball.has_footing(self, plan: Layout) -> Bool {
+  downhill = @downhill(plan)
+  if downhill.length() < @friction(plan) * grip { return true }
+  below = @position + downhill.with_length(leaning_distance)
+  @edition != :first and not plan.has_room(below.point(), ball_radius)
+}
+
+fn Ball.downhill(self, plan: Layout) -> Vector {
+  var total = Vector {}
+  for slope in plan.slopes { total += pull(slope, @position) }
+  total
+}
+
+fn Ball.friction(self, plan: Layout) -> F64 {
+  here = @position.point()
+  if plan.sand.any(it => it.covers(here)) { sand_friction } else { paper_friction }
 }
 
 // A slope is level at its center and its rim, and steepest halfway between them.

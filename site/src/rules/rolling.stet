@@ -57,11 +57,16 @@ pub fn roll(plan: Layout, start: Point, shot: Shot) -> Roll {
   }
 
   speed = F64(shot.power) * speed_for_each_percent
-  var ball = Ball { position: Vector.of(start), velocity: shot.direction() * speed }
+  var ball = Ball {
+    position: Vector.of(start),
+    velocity: shot.direction() * speed,
+    edition: shot.edition,
+  }
+
   var track: List<Point> = [start], knocks = List<Knock>()
   for tick in 1..=most_ticks {
     here = track[track.size - 1]
-    if has_finished(plan, here, ball.velocity.length()) { break }
+    if ball.has_stopped(plan) or drops(plan, here, ball.velocity.length()) { break }
     ball.coast(plan, tick_seconds)
     impact = ball.collide(plan.walls)
     if impact > softest_knock { knocks.push(Knock { tick, speed: impact.to_int_clamped() }) }
@@ -86,6 +91,6 @@ fn step(plan: Layout, here: Point, proposed: Point) -> Point {
 }
 
 // A ball that's too fast skips over the hole.
-fn has_finished(plan: Layout, place: Point, speed: F64) -> Bool {
-  speed == 0.0 or (speed <= fastest_drop and place.is_within(hole_radius, plan.hole))
+fn drops(plan: Layout, place: Point, speed: F64) -> Bool {
+  speed <= fastest_drop and place.is_within(hole_radius, plan.hole)
 }

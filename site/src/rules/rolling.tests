@@ -66,7 +66,7 @@ test "on a real course the ball stops by itself" (
   plan = designer.design(round, sheet).plan
   var lie = plan.tee
   for shot in shots {
-    rolled = roll(plan, lie, shot)
+    rolled = roll(plan, lie, Shot { ..shot, edition: :second })
     expect rolled.track.size < most_ticks
     lie = rolled.end()
   }

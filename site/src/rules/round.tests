@@ -1,4 +1,5 @@
 import ./caddie
+import ./forces { Edition }
 import ./samples { at, drawn, saved_at }
 
 test "a sheet can't be skipped, and the round ends after the sixth" {
@@ -53,12 +54,18 @@ test "a later sheet comes back holed, with its guesses" {
 }
 
 // No proof compares two versions of the program, so these places were recorded. If they move, the
-// generator or the physics has changed under saves and links, and game.stet needs a new storage
-// key.
+// generator or the physics has changed under saves and links. README.md says what to do.
 test "a round that an earlier version saved leaves the ball where it was" {
-  shots = [(450, 100), (2000, 70), (3100, 85)].map(((bearing, power)) => Shot { bearing, power })
+  (edition, on_fifth_sheet) =
+    each((Edition.first, at(8693, 1270)), (Edition.second, at(8616, 1227)))
+  shots =
+    [(450, 100), (2000, 70), (3100, 85)].map(((bearing, power)) => Shot { bearing, power, edition })
   expect Sheet.all.filter_map(sheet => Round.resume(saved_at(42, sheet, shots))?.hole.ball()) == [
-    at(1141, 1255), at(11_127, 5565), at(6927, 2507), at(8984, 1091), at(8693, 1270),
+    at(1141, 1255),
+    at(11_127, 5565),
+    at(6927, 2507),
+    at(8984, 1091),
+    on_fifth_sheet,
     at(7069, 2782),
   ]
 }
