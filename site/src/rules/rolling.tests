@@ -198,3 +198,13 @@ test "between a slope and a wall or an edge, the ball stops promptly, and where 
     expect not dawdles(rolled) and could_lie_at(plan, rolled.end())
   }
 }
+
+// It meets the wall from (7645, 2199) to (10627, 2796) at 29 degrees, and should leave at 24.
+test "a ball that hits a wall beside a joint comes off that wall's face" {
+  plan = designer.design(2, :dispatch).plan
+  rolled = roll(plan, plan.tee, Shot { bearing: 1610, power: 100 })
+  tick = rolled.knocks[0].tick
+  heading = Vector.between(rolled.track[tick], rolled.track[tick + 10])
+  along = Vector.between(at(10_627, 2796), at(7645, 2199))
+  expect 23.0 < (heading.angle() - along.angle()).to_degrees() < 26.0
+}
