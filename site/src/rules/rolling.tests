@@ -208,3 +208,42 @@ test "a ball that hits a wall beside a joint comes off that wall's face" {
   along = Vector.between(at(10_627, 2796), at(7645, 2199))
   expect 23.0 < (heading.angle() - along.angle()).to_degrees() < 26.0
 }
+
+type Glancing = Int where 100 <= it <= 800
+
+test "a straight face bounces the ball the same, whatever walls it's made of or has behind it" (
+  bearing: Glancing,
+  aside: Aside,
+  is_reversed: Bool,
+) {
+  (left, right, shot) = (at(0, 5000), at(12_000, 5000), Shot { bearing, power: 100 })
+  plain = lawn([wall_between(left, right)])
+  wanted = roll(plain, plain.tee, shot)
+  tick = wanted.knocks[0].tick
+  for shift in -150..=150 by 50 {
+    joint = at(wanted.track[tick].x + shift, 5000)
+    pieces: List<Wall> = [
+      wall_between(left, joint),
+      wall_between(joint, right),
+      wall_between(joint, at(2000 + aside, 8000)),
+    ]
+    rolled = roll(lawn(if is_reversed { pieces.reversed() } else { pieces }), plain.tee, shot)
+    expect rolled.track[tick + 20].is_within(1, wanted.track[tick + 20])
+  }
+}
+
+// The ink doesn't show that order.
+test "on a real course the order of the walls makes no difference to the ball" (
+  round: RoundNumber,
+  sheet: Sheet,
+  bearings: [Bearing; 5],
+) {
+  plan = designer.design(round, sheet).plan
+  reordered = Layout { ..plan, walls: plan.walls.reversed() }
+  var lie = plan.tee
+  for bearing in bearings {
+    rolled = roll(plan, lie, Shot { bearing, power: 100 })
+    expect roll(reordered, lie, rolled.shot) == rolled
+    lie = rolled.end()
+  }
+}
