@@ -77,14 +77,33 @@ pub fn pull(slope: Slope, position: Vector) -> Vector {
 // Bounces the ball off any wall or edge that it has run into, and returns how hard it hit.
 pub fn Ball.collide(edit self, walls: [Wall]) -> F64 {
   var impact = 0.0
-  for barrier in walls {
-    outward = @position - nearest_on_spine(barrier, @position)
-    overlap = F64(barrier.radius + ball_radius) + slack - outward.length()
-    if overlap > 0.0 { impact = max(impact, @rebound(outward.with_length(overlap))) }
+  if @edition == :first {
+    impact = @bounce_off(walls)
+  } else if walls.any(it => @depth_in(it) > 0.0) {
+    // The deepest goes first. That's the face that shows, and it lifts the ball clear of any
+    // wall's end that's buried in it.
+    impact = @bounce_off(walls.sorted_by(it => -@depth_in(it)))
   }
 
   impact = max(impact, @rebound(Vector { x: back_onto_paper(@position.x, paper.width) }))
   max(impact, @rebound(Vector { y: back_onto_paper(@position.y, paper.height) }))
+}
+
+fn Ball.bounce_off(edit self, walls: [Wall]) -> F64 {
+  var impact = 0.0
+  for barrier in walls {
+    depth = @depth_in(barrier)
+    if depth <= 0.0 { continue }
+    outward = @position - nearest_on_spine(barrier, @position)
+    impact = max(impact, @rebound(outward.with_length(depth)))
+  }
+
+  impact
+}
+
+fn Ball.depth_in(self, barrier: Wall) -> F64 {
+  distance = (@position - nearest_on_spine(barrier, @position)).length()
+  F64(barrier.radius + ball_radius) + slack - distance
 }
 
 fn back_onto_paper(at: F64, extent: Int) -> F64 {
