@@ -106,3 +106,14 @@ test "a line on the edge of the pool round a stopped ball earns nothing" with te
   player.hole_out(tab, first_course, after: [opening])
   expect tab.texts(css("#findings dd")) == ["already showing", "no guess", "no guess"]
 }
+
+test "a cross on browned paper isn't scored, though the hole hasn't shown" with test_tabs {
+  tab = player.begin()
+  opening = Shot { bearing: 1800, power: 20 }
+  player.putt(tab, opening)
+  expect look_at(tab, at(10_200, 7250)) == :browned
+  player.draw(tab, "Hole", at(10_200, 7250), at(10_200, 7250))
+  player.hole_out(tab, first_course, after: [opening])
+  expect tab.texts(css("#findings dd")) == ["no guess", "no guess", "already showing"]
+  expect tab.texts(css(".scorecard tbody tr"))[0] == "A Short Note 5 3 –"
+}
