@@ -52,3 +52,24 @@ test "a guess at the hole is measured, unless some of the hole was showing" {
 }
 
 expect [0, 5, 6, 55, 300].map(it => Finding.missed_by(it).score() else -1) == [100, 100, 98, 0, 0]
+
+type OnTrack = Int where 1000 <= it <= 5500
+type BesideTrack = Int where 3800 <= it <= 4200
+
+test "no kind of mark on browned paper moves the score, up or down" (
+  subject: Subject,
+  ends: [(OnTrack, BesideTrack); 2],
+  has_other_guess: Bool,
+) {
+  var game =
+    Play(Course.of(lawn([wall_between(at(8000, 0), at(8000, 3000))])) else panic("it was rejected"))
+  game.putt(Shot { bearing: 0, power: 40 })
+  if has_other_guess {
+    game.set_marks([drawn(:wall, at(8000, 2000), at(8000, 4000))])
+  }
+
+  before = report(game).score()
+  traced = drawn(subject, at(ends[0].0, ends[0].1), at(ends[1].0, ends[1].1), strokes_seen: 1)
+  game.set_marks(game.marks + [traced])
+  expect report(game).score() == before
+}
