@@ -55,3 +55,9 @@ test "an Undo in the middle of erasing isn't reversed when the eraser lifts" {
   tab.pointer_up()
   expect look_at(tab, at(1500, 1000)) == :blank
 }
+
+test "Space putts while Shift is still held for a fine aim" {
+  tab = player.begin()
+  for key in ["up", "shift+left", "shift+space"] { tab.press(key) }
+  expect strokes(tab) == "1"
+}
