@@ -1,4 +1,5 @@
 import test_tabs { css, wait }
+import ./hand { Tool }
 import ./player { look_at, strokes }
 import ./rules/rolling { Shot }
 import ./rules/samples { at }
@@ -60,4 +61,15 @@ test "Space putts while Shift is still held for a fine aim" {
   tab = player.begin()
   for key in ["up", "shift+left", "shift+space"] { tab.press(key) }
   expect strokes(tab) == "1"
+}
+
+test "every tool works from start to finish with Shift held down" {
+  set_time_limit(120s)
+  tool = Tool.all[each(0..Tool.all.size)]
+  tab = player.begin()
+  if tool == :eraser { player.draw(tab, "Wall", at(5000, 4000), at(7000, 4000)) }
+  tab.click(tool.label)
+  before = tab.stored(:local, "rounds")
+  for key in ["right", "space", "right", "right", "space"] { tab.press("shift+{key}") }
+  expect tab.stored(:local, "rounds") != before
 }
