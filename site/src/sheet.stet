@@ -43,7 +43,7 @@ pub view SheetOfPaper() {
     role="img"
     aria-label="The sheet of paper"
     tabindex="0"
-    on.keydown.space.prevent={hand.press_space(event)}
+    on.keydown={press_key(event)}
     on.mount={measure(element)}
     on.pointerdown={hand.press(event)}
     on.pointermove={hand.move(event)}
@@ -51,6 +51,13 @@ pub view SheetOfPaper() {
     on.pointercancel={hand.interrupt(event)}
     on.contextmenu.prevent={hand.right_click(event)}
   ></canvas>
+}
+
+// `on.keydown.space` would miss a Space that's pressed while Shift is held for small steps.
+fn press_key(event: KeyEvent) {
+  if event.key != " " { return }
+  event.prevent_default()
+  hand.press_space(event)
 }
 
 fn frame_for(canvas: HTMLCanvasElement) -> Frame {
