@@ -3,7 +3,7 @@ import random
 import test_tabs { BrowserTab, css, open_blank_tab, open_tab, wait }
 import ./player { look_at, strokes }
 import ./rules/caddie
-import ./rules/samples { at, first_edition_text }
+import ./rules/samples { at, first_edition_text, saved_at }
 
 with test_tabs
 
@@ -47,6 +47,19 @@ test "a new round stops a rolling ball, and Back returns to the old one" {
   expect look_at(tab, at(10_200, 7250)) == :blank
   tab.back()
   expect strokes(tab) == "1" and tab.is_visible("Round no. 1")
+}
+
+// A real shelf has only twelve rounds. This one has half of them all, so that the draws meet some.
+test "a new round is never one that's already been played" {
+  set_time_limit(120s)
+  rounds = List.filled_by(designer.last_round / 2, i => saved_at(2 * i + 2, :postcard, []))
+  tab = open_blank_tab()
+  tab.store(:local, "rounds", json.encode(Shelf { rounds }))
+  tab.visit("/?round=1")
+  for _ in 0..6 {
+    tab.click("New round")
+    expect tab.texts(css(".tally dd"))[0] == "1 of 6"
+  }
 }
 
 test "two tabs on one round count each other's strokes" {
