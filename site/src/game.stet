@@ -46,8 +46,10 @@ fn wanted_round() -> RoundNumber {
     return number
   }
 
-  @stored.value.rounds.first()?.number else (1 + Random.below(designer.last_round))
+  @stored.value.rounds.first()?.number else any_round()
 }
+
+fn any_round() -> RoundNumber { 1 + Random.below(designer.last_round) }
 
 fn load(number: RoundNumber) -> Round {
   saved = @stored.value.find(number) else return Round(number)
@@ -89,9 +91,8 @@ pub fn next_sheet() {
   save()
 }
 
-// It's never the round that's being played.
 pub fn new_round() {
-  number = (@current.number + Random.below(designer.last_round - 1)) % designer.last_round + 1
+  number = @stored.value.unplayed(any_round(), @current.number)
   router.push("?round={number}")
 }
 

@@ -25,3 +25,11 @@ pub fn Shelf.put(edit self, saved: SavedRound) {
   @rounds.insert(0, saved)
   @rounds.truncate(rounds_kept)
 }
+
+// The number for a new round. It's the one that was drawn, unless that has been taken.
+pub fn Shelf.unplayed(self, drawn: RoundNumber, in_play: RoundNumber) -> RoundNumber {
+  claim result != in_play and @find(result) is none
+  claim if drawn != in_play and @find(drawn) is none { result == drawn }
+
+  if drawn == in_play { drawn % designer.last_round + 1 } else { drawn }
+}
