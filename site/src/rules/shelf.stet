@@ -31,5 +31,7 @@ pub fn Shelf.unplayed(self, drawn: RoundNumber, in_play: RoundNumber) -> RoundNu
   claim result != in_play and @find(result) is none
   claim if drawn != in_play and @find(drawn) is none { result == drawn }
 
-  if drawn == in_play { drawn % designer.last_round + 1 } else { drawn }
+  var number = drawn
+  while number == in_play or @find(number) is not none { number = number % designer.last_round + 1 }
+  number
 }
