@@ -106,3 +106,11 @@ test "a right click calls off a putt" {
   tab.pointer_up()
   expect strokes(tab) == "0"
 }
+
+test "the eraser takes a cross that it's rubbed across, though it misses the middle" {
+  tab = player.begin()
+  player.draw(tab, "Hole", at(3000, 3000), at(3000, 3000))
+  expect look_at(tab, at(3000, 3000)) == :penciled
+  player.draw(tab, "Erase", at(3230, 2500), at(3230, 3500))
+  expect look_at(tab, at(3000, 3000)) == :blank
+}

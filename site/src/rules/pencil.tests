@@ -32,3 +32,8 @@ test "a line with no length isn't kept" {
   subject = each(Subject.wall, Subject.slope, Subject.ruled_line)
   expect with_mark([], drawn(subject, at(9, 9), at(9, 9))).is_empty()
 }
+
+test "the eraser takes a line that it comes to rest on" {
+  line = drawn(:wall, at(1000, 0), at(1000, 4000))
+  expect erased([line], at(770, 2000), at(825, 2000)).is_empty()
+}
