@@ -79,8 +79,8 @@ fn draw_cross(pen: Pen, center: Vector) {
   arm = Vector { x: 130.0, y: 120.0 }
   line(pen, [center - arm, center + arm], 42.0, gray)
   line(pen, [center - arm.turned(), center + arm.turned()], 42.0, gray)
-  drawing.ring(pen, center, 250.0, 22.0, gray)
-  drawing.ring(pen, center + 12.0, 258.0, 10.0, gray)
+  drawing.ring(pen, center, F64(pencil.cross_radius), 22.0, gray)
+  drawing.ring(pen, center + 12.0, F64(pencil.cross_radius) + 8.0, 10.0, gray)
 }
 
 pub fn draw_eraser(pen: Pen, place: Point) {

@@ -15,6 +15,9 @@ pub Mark is Json
 const spacing = 60.0
 pub const eraser_radius: Length = 220
 
+// A guess at the hole is drawn as a cross in a ring of this size.
+pub const cross_radius: Length = 250
+
 pub fn Mark.start(self) -> Point { @points[0] }
 pub fn Mark.end(self) -> Point { @points[@points.size - 1] }
 

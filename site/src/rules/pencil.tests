@@ -37,3 +37,33 @@ test "the eraser takes a line that it comes to rest on" {
   line = drawn(:wall, at(1000, 0), at(1000, 4000))
   expect erased([line], at(770, 2000), at(825, 2000)).is_empty()
 }
+
+type Near = Int where 3000 <= it <= 4200
+
+// Places all along a straight line, about ten units apart.
+fn along(from: Point, to: Point) -> List<Point> {
+  List.filled_by(171, i => Vector.of(from).toward(Vector.of(to), F64(i) / 170.0).point())
+}
+
+// Ten units either way allow for the gaps between the places that are tried.
+test "a mark of any kind is erased if the eraser touches what's drawn, and not otherwise" (
+  subject: Subject,
+  places: [(Near, Near); 4],
+) {
+  [start, end, from, to] = places.map(((x, y)) => at(x, y)) else panic("there are four")
+  mark = drawn(subject, start, end)
+  (graphite, spread) = if subject == :hole {
+    (along(end, end), cross_radius)
+  } else {
+    (along(mark.start(), mark.end()), 0)
+  }
+
+  path = along(from, to)
+  gap = graphite
+      .flat_map(place => path.map(it => Vector.between(place, it).length().to_int_clamped()))
+      .min()
+    else panic("there are places")
+  is_erased = erased([mark], from, to).is_empty()
+  if gap < eraser_radius + spread - 10 { expect is_erased }
+  if gap > eraser_radius + spread + 10 { expect not is_erased }
+}
