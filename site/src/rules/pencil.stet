@@ -43,12 +43,14 @@ pub fn with_mark(marks: [Mark], mark: Mark) -> List<Mark> {
 pub fn erased(marks: [Mark], from: Point, to: Point) -> List<Mark> {
   var sweep = Mark { subject: :wall, points: [from], strokes_seen: 0 }
   sweep.drag_to(to)
+  sweep.points.push(to)
   marks.filter(mark => not sweep.points.any(point => mark.is_under_eraser(point)))
 }
 
 fn Mark.is_under_eraser(self, eraser: Point) -> Bool {
+  radius: Length = if @subject == :hole { cross_radius } else { 0 }
   @points.size.any_below(i => {
-    piece = Wall { from: @points[max(i - 1, 0)], to: @points[i], radius: 0 }
+    piece = Wall { from: @points[max(i - 1, 0)], to: @points[i], radius }
     not piece.clears(eraser, eraser_radius)
   })
 }
