@@ -12,6 +12,17 @@ Chromium.
     stet test           # runs the tests, which need Node 22.15 and Chromium
     stet release        # writes the site to site/dist
 
+## Open questions for the owner
+
+- **Should a guess be final once a putt has shown whether it's right?** Today it isn't. A player can
+  erase the lines that turned out wrong, or place many crosses and, once the hole shows, Undo back
+  to the nearest. Both raise the Pencil score, and neither touches the strokes. Fixing the marks at
+  each putt would stop that, but nobody could then correct an earlier guess.
+- **Should the pencil lift when it leaves the paper?** Today it runs along the edge, and that stretch
+  is drawn and judged like the rest.
+- **Should a thirteenth round push out an unfinished one?** Today the one that was played longest
+  ago goes, with no warning, and its link then starts it afresh.
+
 ## How to play
 
 - **Putt** by dragging back anywhere on the paper and letting go. A long putt shows more, and a slow
@@ -23,15 +34,17 @@ Chromium.
   the rest.
 
 The address names the round, so a friend who opens it gets the same six sheets. The browser keeps
-the last twelve rounds that you played, and a reload doesn't take back a putt.
+the last twelve rounds that you played, and a reload doesn't take back a putt. If the browser won't
+save, the page says so, and the game lasts only until the next reload.
 
-**Scores.** Par is 4, plus 1 for each half a sheet's width of the way to the hole. The sheet counts
-as 300 by 200 mm. A wall line scores the share of its length that's within 6 mm of a wall, and a
-slope line the share that's on a slope. A cross within 5 mm of the hole's center scores 100%, and
-loses 2 for each further millimeter. The card's Pencil column is the mean over the kinds that you
-guessed. What you draw on browned paper doesn't count, and nor does a cross once any of the hole
-has shown. Paper counts as browned once it's 14% of the way from blank to brown, so a guess on the
-faintest fringe of a track is still a guess.
+**Scores.** Par is 4, plus 1 for each half a sheet's width of the way to the hole, with no
+diagonals. The sheet counts as 300 by 200 mm. A wall line scores the share of its length that's
+within 6 mm of a wall, and a slope line the share that's on a slope. A cross within 5 mm of the
+hole's center scores 100%, and loses 2 for each further millimeter. The card's Pencil column is the
+mean over the kinds that you guessed. A line or a cross that you draw on browned paper doesn't
+count, and nor does a cross that's drawn once any of the hole has shown. Paper counts as browned
+once it's 14% of the way from blank to brown, so a guess on the faintest fringe of a track is still
+a guess.
 
 ## The rules that it keeps
 
@@ -50,7 +63,8 @@ page calls to putt, pencil, save and move on. The handlers and the drawing have 
 - Only tested: that a sliver has the finished sheet's ink, and that paper away from the tracks stays
   blank.
 - Only tested: that the ball meets walls, slopes, sand and the hole at those same edges and nowhere
-  else, and how it then bounces, turns, slows and drops.
+  else, and how it then bounces, turns, slows and drops. It bounces off the face that's inked, even
+  where walls join, and stops on a steep slope only if a wall or an edge holds it up.
 - Proved, of every track in a round: no point overlaps a wall or the paper's edge, and the points
   are at most a ball's radius apart, which is too little to hop a wall.
 
@@ -77,15 +91,21 @@ page calls to putt, pencil, save and move on. The handlers and the drawing have 
 - Proved: resuming what a round saved gives exactly that round, with its strokes, tracks, marks and
   earlier scores. The exception is a round with a mark that's dated after its last putt, which is
   refused. The round that was saved last is the one that's found under its number.
-- Only tested: that the page never makes such a mark, that it saves after each change, and the trip
-  through JSON and the browser's storage.
+- Only tested: that the page never makes such a mark, that it saves after each change, that the
+  other eleven rounds are kept, and the trip through JSON and the browser's storage.
+- Only tested: that a putt which an earlier version saved keeps its track, even where the physics
+  has since been mended.
+
+**A new round doesn't reopen a saved one.**
+- Proved: its number isn't that of the round in play, or of any that the browser has kept.
+- Only tested: that the buttons use that number.
 
 **What's drawn on browned paper doesn't count.**
 - Only tested. The picture and the judging take each scorch's size and fading from
   rules/warmth.stet, and a page test finds that they agree to within half a millimeter.
 
-The rest of the judging, par and the scorecard are only tested. The sounds run in the tests, but
-nothing checks how they sound.
+The rest of the judging, the eraser, par and the scorecard are only tested. The sounds run in the
+tests, but nothing checks how they sound.
 
 ## The code
 
