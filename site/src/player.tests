@@ -107,12 +107,36 @@ pub fn hole_out(tab: BrowserTab, hole: Course, after: List<Shot> = []) {
 }
 
 pub fn draw(tab: BrowserTab, tool: Str, from: Point, to: Point) {
-  tab.click(tool)
-  point_at(tab, Vector.of(from))
-  tab.pointer_down()
-  point_at(tab, Vector.of(to))
+  drag(tab, tool, [Vector.of(from), Vector.of(to)])
+}
+
+// The path may leave the paper.
+pub fn drag(tab: BrowserTab, tool: Str, path: [Vector]) {
+  hold(tab, tool, path)
   tab.pointer_up()
 }
+
+// A drag that isn't let go.
+pub fn hold(tab: BrowserTab, tool: Str, path: [Vector]) {
+  tab.click(tool)
+  point_at(tab, path[0])
+  tab.pointer_down()
+  for place in path[1..] { point_at(tab, place) }
+}
+
+// A place that's given in millimeters from the top left corner.
+pub fn mm(across: Int, down: Int) -> Vector { Vector { x: F64(40 * across), y: F64(40 * down) } }
+
+// On the first sheet, the opening doesn't show the hole. One tap then does, and a second drops.
+pub const opening = Shot { bearing: 2520, power: 84 }
+pub const tap = Shot { bearing: 1604, power: 12 }
+
+pub fn play(tab: BrowserTab, shots: [Shot]) {
+  tab.click("Putt")
+  for shot in shots { putt(tab, shot) }
+}
+
+pub fn findings(tab: BrowserTab) -> List<Text> { tab.texts(css("#findings dd")) }
 
 pub fn strokes(tab: BrowserTab) -> Text { tab.texts(css("#strokes")).join("") }
 pub fn advice(tab: BrowserTab) -> Text { tab.texts(css("#advice")).join("") }

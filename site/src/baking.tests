@@ -1,0 +1,92 @@
+// Guesses that a putt has set, as the player meets them on the first sheet of round 1.
+import test_tabs { BrowserTab, css }
+import ./player { drag, findings, look_at, mm, opening, play, tap }
+
+with test_tabs
+
+// That wall is all right, and these putts never brown it.
+fn begin_with_a_good_wall() -> BrowserTab {
+  tab = player.begin()
+  drag(tab, "Wall", [mm(210, 140), mm(210, 190)])
+  tab
+}
+
+fn expect_walls_about(tab: BrowserTab, percent: Int) {
+  shown = findings(tab)[0].strip_suffix("% right")?.to_int() else panic("walls have no score")
+  expect percent - 2 <= shown <= percent + 2
+}
+
+test "a wrong wall that a putt has browned can't be erased, even after a reload" {
+  set_time_limit(120s)
+  tab = begin_with_a_good_wall()
+  drag(tab, "Wall", [mm(260, 140), mm(270, 140)])
+  play(tab, [opening])
+  for _ in 0..2 {
+    drag(tab, "Erase", [mm(258, 140), mm(272, 140)])
+    expect tab.is_disabled("Undo")
+    tab.reload()
+  }
+
+  play(tab, [tap, tap])
+  expect_walls_about(tab, 82)
+}
+
+test "the eraser takes both loose ends of a line, and Undo brings them back" {
+  set_time_limit(120s)
+  (is_undone, percent) = each((false, 79), (true, 47))
+  tab = begin_with_a_good_wall()
+  drag(tab, "Wall", [mm(240, 150), mm(295, 150)])
+  play(tab, [opening])
+  drag(tab, "Erase", [mm(290, 150)])
+  if is_undone { tab.click("Undo") }
+  for across in [245, 290] {
+    expect look_at(tab, mm(across, 150).point()) == if is_undone { :penciled } else { :blank }
+  }
+
+  play(tab, [tap, tap])
+  expect_walls_about(tab, percent)
+}
+
+test "a line that no putt has browned can still be erased" {
+  set_time_limit(120s)
+  tab = begin_with_a_good_wall()
+  drag(tab, "Wall", [mm(50, 150), mm(50, 190)])
+  play(tab, [opening])
+  drag(tab, "Erase", [mm(50, 170)])
+  play(tab, [tap, tap])
+  expect findings(tab)[0] == "100% right"
+}
+
+test "once the hole has shown, the cross can't be undone, erased or moved" {
+  set_time_limit(120s)
+  tab = player.begin()
+  for down in [124, 154] { drag(tab, "Hole", [mm(123, down)]) }
+  play(tab, [opening, tap])
+  expect tab.is_disabled("Undo")
+  drag(tab, "Erase", [mm(123, 154)])
+  drag(tab, "Hole", [mm(123, 124)])
+  play(tab, [tap])
+  expect findings(tab)[2] == "30 mm off"
+  expect tab.texts(css(".scorecard tbody tr"))[0] == "A Short Note 5 3 50%"
+}
+
+test "a cross that the ball has rolled over can be moved until the hole shows" {
+  set_time_limit(120s)
+  tab = player.begin()
+  drag(tab, "Hole", [mm(265, 140)])
+  play(tab, [opening])
+  drag(tab, "Hole", [mm(123, 124)])
+  play(tab, [tap, tap])
+  expect findings(tab)[2] == "0 mm off"
+}
+
+test "Undo can't bring back a line that was erased before the last putt" {
+  set_time_limit(120s)
+  tab = begin_with_a_good_wall()
+  drag(tab, "Erase", [mm(210, 160)])
+  play(tab, [opening])
+  expect tab.is_disabled("Undo")
+  tab.press("ctrl+z")
+  play(tab, [tap, tap])
+  expect findings(tab)[0] == "no guess"
+}
