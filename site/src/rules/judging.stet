@@ -50,7 +50,7 @@ fn judge_lines(game: Play, subject: Subject) -> Finding {
 
 pub fn judge_hole(game: Play) -> Finding {
   hole = game.course.plan.hole
-  guess = game.marks.last_where(it => it.subject == :hole) else return :not_guessed
+  guess = pencil.cross(game.marks) else return :not_guessed
   seen = game.rolls[..guess.strokes_seen]
   if warmth.reaches(seen, guess.start()) or warmth.reaches(seen, hole, margin: hole_radius) {
     return :only_traced

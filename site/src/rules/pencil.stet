@@ -32,6 +32,9 @@ pub fn Mark.drag_to(edit self, point: Point) {
   }
 }
 
+// The guess at the hole that's judged.
+pub fn cross(marks: [Mark]) -> Mark? { marks.last_where(it => it.subject == :hole) }
+
 // There's only one hole, so a new guess at it replaces the last. A line that has no length wouldn't
 // show, so it's left out.
 pub fn with_mark(marks: [Mark], mark: Mark) -> List<Mark> {

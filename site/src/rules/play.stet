@@ -1,4 +1,5 @@
 // One hole of golf: its course, the putts so far, and the pencil marks.
+import ./baking
 import ./course { Course }
 import ./layout { ball_fits, ball_radius, hole_radius }
 import ./paper { Point }
@@ -38,6 +39,28 @@ pub fn Play.strokes(self) -> Size { @rolls.size }
 pub fn Play.ball(self) -> Point { @rolls.last()?.end() else @course.plan.tee }
 pub fn Play.is_holed(self) -> Bool { @ball().is_within(hole_radius, @course.plan.hole) }
 
+pub fn Play.is_baked(self, mark: Mark, place: Point) -> Bool {
+  baking.is_baked(@rolls, @course.plan.hole, mark, place)
+}
+
+// Every guess that was baked in is still there and still baked in. It has its kind, place and date,
+// which are all that it's judged by, and no other cross has taken over from a baked one.
+pub spec fn keeps_what_is_baked(before: Play, after: Play) -> Bool {
+  every mark in before.marks {
+    every place in mark.points {
+      if before.is_baked(mark, place) {
+        after.is_baked(mark, place)
+          and any kept in after.marks {
+            kept.subject == mark.subject
+              and kept.strokes_seen == mark.strokes_seen
+              and kept.points.has(place)
+          }
+          and (mark.subject != :hole or pencil.cross(after.marks) == pencil.cross(before.marks))
+      }
+    }
+  }
+}
+
 // Once the ball has dropped, this does nothing.
 pub fn Play.putt(edit self, shot: Shot) {
   claim identical(@course, old @course) and identical(@marks, old @marks)
@@ -52,6 +75,7 @@ pub fn Play.putt(edit self, shot: Shot) {
 
   // The ball then lies at the end of that track.
   claim old @is_holed() or @rolls[old @rolls.size].track.last() == @ball()
+  claim keeps_what_is_baked(old self, self)
 
   if @is_holed() { return }
   @rolls.push(rolling.roll(@course.plan, @ball(), shot))
@@ -59,6 +83,7 @@ pub fn Play.putt(edit self, shot: Shot) {
 
 // The guesses are final once the ball has dropped, since the whole course then shows.
 pub fn Play.set_marks(edit self, marks: [Mark]) {
+  claim keeps_what_is_baked(old self, self)
   claim identical(@course, old @course) and identical(@rolls, old @rolls)
   claim if old @is_holed() { identical(self, old self) } else { @marks == marks }
 

@@ -1,0 +1,21 @@
+// The heat sets the pencil: a guess is baked in once a putt has shown its answer. That follows from
+// the putts and the mark's date, so nothing more has to be saved.
+import ./layout { hole_radius }
+import ./paper { Point }
+import ./pencil { Mark }
+import ./rolling { Roll }
+import ./warmth { reaches }
+
+// Whether a mark is baked in at one of its points. What was drawn on browned paper, or once its
+// answer was showing, was never a guess.
+pub fn is_baked(rolls: [Roll], hole: Point, mark: Mark, place: Point) -> Bool {
+  if mark.strokes_seen >= rolls.size { return false }
+  seen = rolls[..mark.strokes_seen]
+  match mark.subject {
+    :wall | :slope => reaches(rolls, place) and not reaches(seen, place)
+    :hole => reaches(rolls, hole, margin: hole_radius)
+      and not reaches(seen, hole, margin: hole_radius)
+      and not reaches(seen, place)
+    :ruled_line => false
+  }
+}
