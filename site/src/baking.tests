@@ -90,3 +90,36 @@ test "Undo can't bring back a line that was erased before the last putt" {
   play(tab, [tap, tap])
   expect findings(tab)[0] == "no guess"
 }
+
+test "a putt in one tab sets the guess that another is erasing, and clears its Undo" {
+  set_time_limit(120s)
+  (first, second) = (begin_with_a_good_wall(), player.begin())
+  drag(second, "Wall", [mm(260, 140), mm(270, 140)])
+  player.hold(second, "Erase", [mm(265, 140)])
+  play(first, [opening])
+  second.pointer_up()
+  expect second.is_disabled("Undo")
+  drag(second, "Erase", [mm(265, 140)])
+  play(second, [tap, tap])
+  expect_walls_about(first, 82)
+}
+
+test "a round that was saved before guesses could be set has the rule applied to its marks" {
+  set_time_limit(120s)
+  tab = test_tabs.open_blank_tab()
+  tab.store(
+    :local,
+    "rounds",
+    """
+      \{"rounds":[\{"number":1,"earlier":[],
+      "shots":[\{"bearing":2520,"power":84},\{"bearing":1604,"power":12}],
+      "marks":[\{"subject":"hole","points":[\{"x":4920,"y":6160}],"strokes_seen":0},
+      \{"subject":"wall","points":[\{"x":10600,"y":5600},\{"x":10660,"y":5600}],"strokes_seen":0}]}]}
+      """,
+  )
+  tab.visit("/")
+  tab.set_frame_rate(4)
+  drag(tab, "Erase", [mm(265, 140), mm(123, 154)])
+  play(tab, [tap])
+  expect findings(tab) == ["0% right", "no guess", "30 mm off"]
+}

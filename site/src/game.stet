@@ -19,10 +19,14 @@ live stored = storage.slot("rounds", Shelf {}, on.outside_change: follow_other_t
 pub var current = load(wanted_round())
 pub var phase = resting_phase(@current)
 
+// The parts of the marks that the heat has set. Only a putt adds to them, once its ball has
+// stopped.
+pub var baked = @current.hole.baked()
+
 // Whenever this changes, the picture and the player's hand start afresh.
 pub var sheets_shown = 0
 
-// Only the pencil can be undone. A stroke is never taken back.
+// Only the pencil can be undone, and only as far back as the last putt.
 var pencil_history = undo.History<List<Mark>>.new(max_steps: 100)
 
 pub live hole = @current.hole
@@ -79,6 +83,7 @@ fn show(next: Round) {
   putt.stop()
   @current = next
   @phase = resting_phase(next)
+  @baked = next.hole.baked()
   @pencil_history.clear()
   @sheets_shown += 1
 }
@@ -116,9 +121,11 @@ pub action putt(shot: Shot) {
 
   if not @is_players_turn { return }
   @current.putt(shot)
+  @pencil_history.clear()
   save()
   sound.strike(shot.power)
   await show_roll(copy @hole.rolls[@hole.strokes() - 1])
+  @baked = @hole.baked()
   if @hole.is_holed() { await show_warming() }
   @phase = resting_phase(@current)
 }

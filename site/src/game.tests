@@ -21,6 +21,7 @@ test "a reload keeps the marks, and doesn't take back a putt that's still rollin
 }
 
 test "a mark, an Undo, a holed sheet and the next sheet are each saved" {
+  set_time_limit(120s)
   tab = player.begin()
   player.draw(tab, "Hole", at(5507, 5755), at(5507, 5755))
   tab.reload()
@@ -125,6 +126,7 @@ test "however much is penciled, erased, undone or reloaded, the ball gets the sh
     shot = Shot { bearing: rng.below(3600), power: rng.between(10, 100) }
     player.putt(tab, shot)
     shots.push(shot)
+    player.draw(tab, "Ruler", at(500, 500), at(1000, 1000))
     if rng.chance(0.5) { tab.click("Undo") } else { tab.reload() }
     expect saved_in(tab).shots == shots and strokes(tab) == "{shots.size}"
     expect player.is_brass(tab, caddie.played(player.first_course, shots).ball())

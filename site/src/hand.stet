@@ -66,6 +66,7 @@ pub fn undo() {
 pub fn face_sheet(is_on_end: Bool) { @is_turned = is_on_end }
 
 fn begin(place: Vector) {
+  if @tool == :hole and pencil.cross(game.baked) is not none { return }
   @gesture = match @tool {
     :putter => :pulling(place, place)
     :wall => new_mark(:wall, place)
@@ -87,7 +88,7 @@ fn drag_to(place: Vector) {
     some(:pulling(_, held)) => held = place
     some(:marking(mark)) => mark.drag_to(place.point())
     some(:erasing(eraser, left)) => {
-      left = pencil.erased(left, eraser, place.point())
+      left = pencil.erased(left, eraser, place.point(), it => game.hole.baked_part(it))
       eraser = place.point()
     }
     some(:aiming_by_keys(_)) | none => {}

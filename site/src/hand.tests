@@ -81,6 +81,7 @@ test "the ball rolls through a penciled wall, and Undo doesn't take the stroke b
   tab.click("Putt")
   player.putt(tab, gentle)
   expect look_at(tab, at(10_200, 7250)) == :browned
+  player.draw(tab, "Wall", at(1000, 1000), at(3000, 1000))
   tab.click("Undo")
   expect tab.is_disabled("Undo") and strokes(tab) == "1"
   expect look_at(tab, at(10_200, 7250)) == :browned

@@ -14,8 +14,8 @@ const red = "#d01f3c"
 
 pub fn draw(pen: Pen, mark: Mark) {
   match mark.subject {
-    :wall => scribble(pen, mark.points, 42.0, gray)
-    :slope => scribble(pen, mark.points, 64.0, blue)
+    :wall => scribble(pen, mark, 42.0, gray)
+    :slope => scribble(pen, mark, 64.0, blue)
     :hole => draw_cross(pen, Vector.of(mark.start()))
     :ruled_line => drawing.dashed(pen, 130.0, 70.0, () => {
       line(pen, mark.points.map(it => Vector.of(it)), 18.0, gray)
@@ -39,7 +39,8 @@ pub fn draw_judged(pen: Pen, game: Play, mark: Mark) {
 
 fn draw_verdicts(pen: Pen, mark: Mark, verdicts: [Verdict]) {
   for i, verdict in verdicts {
-    piece = [Vector.of(mark.points[max(i - 1, 0)]), Vector.of(mark.points[i])]
+    (from, to) = mark.piece(i)
+    piece = [Vector.of(from), Vector.of(to)]
     match verdict {
       :right => line(pen, piece, 64.0, green)
       :wrong => drawing.dot(pen, piece[1], 23.0, red)
@@ -66,9 +67,11 @@ fn draw_miss(pen: Pen, guess: Point, hole: Point, millimeters: Int) {
 }
 
 // A second, shakier pass gives the line a pencil's grain.
-fn scribble(pen: Pen, points: [Point], width: F64, color: Str) {
-  line(pen, points.map(it => Vector.of(it)), width, color)
-  line(pen, points.map(it => shaken(it, width * 0.45)), width / 3.5, color)
+fn scribble(pen: Pen, mark: Mark, width: F64, color: Str) {
+  for points in mark.stretches() {
+    line(pen, points.map(it => Vector.of(it)), width, color)
+    line(pen, points.map(it => shaken(it, width * 0.45)), width / 3.5, color)
+  }
 }
 
 fn shaken(point: Point, distance: F64) -> Vector {

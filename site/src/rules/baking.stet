@@ -19,3 +19,19 @@ pub fn is_baked(rolls: [Roll], hole: Point, mark: Mark, place: Point) -> Bool {
     :ruled_line => false
   }
 }
+
+pub fn part(rolls: [Roll], hole: Point, mark: Mark) -> Mark? {
+  mark.part(place => is_baked(rolls, hole, mark, place))
+}
+
+pub fn parts(rolls: [Roll], hole: Point, marks: [Mark]) -> List<Mark> {
+  marks.filter_map(it => part(rolls, hole, it))
+}
+
+// A change to the marks has to leave exactly the same parts baked in. Nor may it add a cross that
+// would be judged in place of a baked one.
+pub fn allows(rolls: [Roll], hole: Point, before: [Mark], after: [Mark]) -> Bool {
+  baked = parts(rolls, hole, before)
+  parts(rolls, hole, after) == baked
+    and (baked.all(it => it.subject != :hole) or pencil.cross(after) == pencil.cross(before))
+}

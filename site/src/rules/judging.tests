@@ -11,10 +11,8 @@ fn judged(marks: [Mark]) -> Report {
     slopes: [Slope { area: Disc { center: at(9000, 6000), radius: 1000 }, relief: :hill }],
   }
 
-  var game = Play(Course.of(plan) else panic("it was rejected"))
-  game.putt(Shot { bearing: 0, power: 40 })
-  game.set_marks(marks)
-  report(game)
+  course = Course.of(plan) else panic("it was rejected")
+  report(Play.replay(course, marks, [Shot { bearing: 0, power: 40 }]))
 }
 
 test "with no guesses there's no score, and a ruled line isn't a guess" {
@@ -71,5 +69,5 @@ test "no kind of mark on browned paper moves the score, up or down" (
   before = report(game).score()
   traced = drawn(subject, at(ends[0].0, ends[0].1), at(ends[1].0, ends[1].1), strokes_seen: 1)
   game.set_marks(game.marks + [traced])
-  expect report(game).score() == before
+  expect game.marks.has(traced) and report(game).score() == before
 }

@@ -8,7 +8,10 @@ import ./wall { Wall }
 pub type Subject = wall | slope | hole | ruled_line
 
 // `strokes_seen` is how many putts had been played when it was drawn, and so what was showing.
-pub data Mark { subject: Subject, points: List<Point>, strokes_seen: Size } where points.size > 0
+// `lifts` has the index of each point that follows a gap in the line.
+pub data Mark { subject: Subject, points: List<Point>, strokes_seen: Size, lifts: List<Size> = [] }
+  where points.size > 0
+
 pub Mark is Json
 
 // Freehand points are this far apart however fast the hand moves, so a count of them is a length.
@@ -20,6 +23,46 @@ pub const cross_radius: Length = 250
 
 pub fn Mark.start(self) -> Point { @points[0] }
 pub fn Mark.end(self) -> Point { @points[@points.size - 1] }
+
+// Whether the line runs to this point from the one before.
+pub fn Mark.is_joined_at(self, index: Size) -> Bool { index > 0 and not @lifts.has(index) }
+
+// The piece of line that ends at this point. Where a stretch starts, that's just a dot.
+pub fn Mark.piece(self, index: Size) -> (Point, Point) {
+  (@points[if @is_joined_at(index) { index - 1 } else { index }], @points[index])
+}
+
+// The unbroken stretches of a line.
+pub fn Mark.stretches(self) -> List<List<Point>> {
+  var found = List<List<Point>>()
+  for i, point in @points {
+    if @is_joined_at(i) { found[found.size - 1].push(point) } else { found.push([point]) }
+  }
+
+  found
+}
+
+// The mark with only some of its points, and gaps where the others were.
+pub fn Mark.part(self, is_wanted: fn(Point) -> Bool) -> Mark? {
+  claim if result is some(kept) {
+    kept.subject == @subject
+      and kept.strokes_seen == @strokes_seen
+      and kept.points == @points.filter(is_wanted)
+  } else {
+    not @points.any(is_wanted)
+  }
+
+  var points = List<Point>(), lifts = List<Size>(), is_unbroken = false
+  for i, point in @points {
+    follows_on = is_unbroken and @is_joined_at(i)
+    is_unbroken = is_wanted(point)
+    if not is_unbroken { continue }
+    if not follows_on and not points.is_empty() { lifts.push(points.size) }
+    points.push(point)
+  }
+
+  if points.is_empty() { none } else { Mark { ..self, points, lifts } }
+}
 
 pub fn Mark.drag_to(edit self, point: Point) {
   match @subject {
@@ -42,18 +85,25 @@ pub fn with_mark(marks: [Mark], mark: Mark) -> List<Mark> {
   marks.filter(it => it.subject != :hole or mark.subject != :hole) + [mark]
 }
 
-// Rubs out every mark that the eraser touches on its way between two points.
-pub fn erased(marks: [Mark], from: Point, to: Point) -> List<Mark> {
+// Of each mark that the eraser touches on its way between two points, it leaves just the baked
+// part.
+pub fn erased(marks: [Mark], from: Point, to: Point, baked_part: fn(Mark) -> Mark?) -> List<Mark> {
   var sweep = Mark { subject: :wall, points: [from], strokes_seen: 0 }
   sweep.drag_to(to)
   sweep.points.push(to)
-  marks.filter(mark => not sweep.points.any(point => mark.is_under_eraser(point)))
+  marks.filter_map(mark => {
+    if sweep.points.any(point => mark.is_under_eraser(point)) {
+      baked_part(mark)
+    } else {
+      some(mark)
+    }
+  })
 }
 
 fn Mark.is_under_eraser(self, eraser: Point) -> Bool {
   radius: Length = if @subject == :hole { cross_radius } else { 0 }
   @points.size.any_below(i => {
-    piece = Wall { from: @points[max(i - 1, 0)], to: @points[i], radius }
-    not piece.clears(eraser, eraser_radius)
+    (from, to) = @piece(i)
+    not Wall { from, to, radius }.clears(eraser, eraser_radius)
   })
 }

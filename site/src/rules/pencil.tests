@@ -22,10 +22,14 @@ test "a second guess at the hole replaces the first, and nothing else" {
   expect with_mark([first, line], second) == [line, second]
 }
 
+fn erased_loose(marks: [Mark], from: Point, to: Point) -> List<Mark> {
+  erased(marks, from, to, _ => none)
+}
+
 test "the eraser takes what it crosses, even in one quick swipe" {
   crossed = drawn(:ruled_line, at(1000, 2000), at(9000, 2000))
   missed = drawn(:wall, at(5300, 0), at(5300, 4000))
-  expect erased([crossed, missed], at(5000, 500), at(5000, 3500)) == [missed]
+  expect erased_loose([crossed, missed], at(5000, 500), at(5000, 3500)) == [missed]
 }
 
 test "a line with no length isn't kept" {
@@ -35,7 +39,16 @@ test "a line with no length isn't kept" {
 
 test "the eraser takes a line that it comes to rest on" {
   line = drawn(:wall, at(1000, 0), at(1000, 4000))
-  expect erased([line], at(770, 2000), at(825, 2000)).is_empty()
+  expect erased_loose([line], at(770, 2000), at(825, 2000)).is_empty()
+}
+
+test "part of a line has gaps where the rest was, and the eraser passes through them" {
+  line = drawn(:wall, at(0, 500), at(1200, 500))
+  ends = line.part(it => it.x < 100 or it.x > 1100) else panic("it has ends")
+  expect ends.stretches() == [[at(0, 500), at(60, 500)], [at(1140, 500), at(1200, 500)]]
+  expect ends.part(_ => true) == ends and line.part(_ => false) is none
+  expect ends.part(it => it.x > 0)?.stretches() == [[at(60, 500)], [at(1140, 500), at(1200, 500)]]
+  expect erased_loose([ends], at(600, 0), at(600, 1000)) == [ends]
 }
 
 type Near = Int where 3000 <= it <= 4200
@@ -63,7 +76,7 @@ test "a mark of any kind is erased if the eraser touches what's drawn, and not o
       .flat_map(place => path.map(it => Vector.between(place, it).length().to_int_clamped()))
       .min()
     else panic("there are places")
-  is_erased = erased([mark], from, to).is_empty()
+  is_erased = erased_loose([mark], from, to).is_empty()
   if gap < eraser_radius + spread - 10 { expect is_erased }
   if gap > eraser_radius + spread + 10 { expect not is_erased }
 }

@@ -43,6 +43,9 @@ pub fn Play.is_baked(self, mark: Mark, place: Point) -> Bool {
   baking.is_baked(@rolls, @course.plan.hole, mark, place)
 }
 
+pub fn Play.baked_part(self, mark: Mark) -> Mark? { baking.part(@rolls, @course.plan.hole, mark) }
+pub fn Play.baked(self) -> List<Mark> { baking.parts(@rolls, @course.plan.hole, @marks) }
+
 // Every guess that was baked in is still there and still baked in. It has its kind, place and date,
 // which are all that it's judged by, and no other cross has taken over from a baked one.
 pub spec fn keeps_what_is_baked(before: Play, after: Play) -> Bool {
@@ -81,13 +84,19 @@ pub fn Play.putt(edit self, shot: Shot) {
   @rolls.push(rolling.roll(@course.plan, @ball(), shot))
 }
 
-// The guesses are final once the ball has dropped, since the whole course then shows.
+// All the guesses are final once the ball has dropped, since the whole course then shows.
+pub fn Play.allows(self, marks: [Mark]) -> Bool {
+  not @is_holed() and baking.allows(@rolls, @course.plan.hole, @marks, marks)
+}
+
+// This does nothing unless the change is allowed.
 pub fn Play.set_marks(edit self, marks: [Mark]) {
   claim keeps_what_is_baked(old self, self)
   claim identical(@course, old @course) and identical(@rolls, old @rolls)
-  claim if old @is_holed() { identical(self, old self) } else { @marks == marks }
+  claim if old @is_holed() { identical(self, old self) }
+  claim if (old self).allows(marks) { @marks == marks } else { identical(self, old self) }
 
-  if not @is_holed() { @marks = marks }
+  if @allows(marks) { @marks = marks }
 }
 
 // This is here for its claim: whatever is penciled first, a putt takes exactly the same track.
@@ -101,14 +110,13 @@ pub fn pencil_never_affects_the_ball(before: Play, marks: [Mark], shot: Shot) ->
   plain.rolls == penciled.rolls
 }
 
-// Plays a hole again. The marks go on first, since the last shot may hole the ball.
+// Plays a hole again. The marks go on first, since the shots may bake them in, or hole the ball.
 pub fn Play.replay(take course: Course, marks: [Mark], shots: [Shot]) -> Play {
   claim result.course == course
-  claim course.plan.tee.is_within(hole_radius, course.plan.hole) or result.marks == marks
+  claim result.marks == marks
   claim has_played(result, shots)
 
-  var game = Play(course)
-  game.set_marks(marks)
+  var game = Play { course, marks }
   for shot in shots { game.putt(shot) }
   game
 }

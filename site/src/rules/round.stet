@@ -82,6 +82,7 @@ pub fn Round.putt(edit self, shot: Shot) {
   claim @hole.strokes() == old @hole.strokes() + (if old @hole.is_holed() { 0 } else { 1 })
   claim identical(@earlier, old @earlier) and @number == old @number
   claim identical(@hole.marks, old @hole.marks)
+  claim play.keeps_what_is_baked(old @hole, @hole)
 
   // The one new track is the roll of this shot, from where the ball lay.
   claim if old @hole.is_holed() {
@@ -96,7 +97,9 @@ pub fn Round.putt(edit self, shot: Shot) {
 pub fn Round.set_marks(edit self, marks: [Mark]) {
   claim identical(@hole.rolls, old @hole.rolls)
   claim identical(@earlier, old @earlier) and @number == old @number
-  claim if old @hole.is_holed() { identical(self, old self) } else { @hole.marks == marks }
+  claim if old @hole.is_holed() { identical(self, old self) }
+  claim if (old @hole).allows(marks) { @hole.marks == marks } else { identical(self, old self) }
+  claim play.keeps_what_is_baked(old @hole, @hole)
 
   @hole.set_marks(marks)
 }
