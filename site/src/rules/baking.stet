@@ -31,7 +31,14 @@ pub fn parts(rolls: [Roll], hole: Point, marks: [Mark]) -> List<Mark> {
 // A change to the marks has to leave exactly the same parts baked in. Nor may it add a cross that
 // would be judged in place of a baked one.
 pub fn allows(rolls: [Roll], hole: Point, before: [Mark], after: [Mark]) -> Bool {
+  is_same_cross = pencil.cross(after) == pencil.cross(before)
+
+  // Most changes touch nothing that a putt has had the chance to bake, and that's quick to see.
+  if is_same_cross and older(rolls, after) == older(rolls, before) { return true }
   baked = parts(rolls, hole, before)
-  parts(rolls, hole, after) == baked
-    and (baked.all(it => it.subject != :hole) or pencil.cross(after) == pencil.cross(before))
+  parts(rolls, hole, after) == baked and (is_same_cross or baked.all(it => it.subject != :hole))
+}
+
+fn older(rolls: [Roll], marks: [Mark]) -> List<Mark> {
+  marks.filter(it => it.strokes_seen < rolls.size)
 }

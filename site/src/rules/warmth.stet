@@ -1,5 +1,5 @@
 // Which paper the ball has browned. The picture and the judging of guesses both go by this.
-import ./layout { Disc }
+import ./layout { Disc, ball_radius }
 import ./paper { Length, Point }
 import ./rolling { Roll }
 import ./vector { Vector }
@@ -37,16 +37,29 @@ pub fn singed_radius(warmed: Disc) -> F64 {
 pub fn reaches(rolls: [Roll], place: Point, margin: Length = 0) -> Bool {
   var blank = 1.0
   for rolled in rolls {
-    for tick in 1..rolled.track.size {
-      if not place.is_within(widest + margin, rolled.track[tick]) { continue }
-      warmed = scorch(rolled, tick)
-      distance = Vector.between(warmed.center, place).length() - F64(margin)
-      blank *= 1.0 - browning_at(distance / singed_radius(warmed))
-      if 1.0 - blank >= faintest_legible { return true }
-    }
+    blank = left_blank(blank, rolled, place, margin) else return true
   }
 
   false
+}
+
+// The share that's still blank after one more putt, or none once the paper can be read.
+fn left_blank(before: F64, rolled: Roll, place: Point, margin: Length) -> F64? {
+  var blank = before, tick = 1
+  while rolled.track.get(tick) is some(ball) {
+    if place.is_within(widest + margin, ball) {
+      warmed = scorch(rolled, tick)
+      distance = Vector.between(warmed.center, place).length() - F64(margin)
+      blank *= 1.0 - browning_at(distance / singed_radius(warmed))
+      if 1.0 - blank >= faintest_legible { return none }
+    }
+
+    // A ball moves at most its radius in a tick, so one that's far off can be ignored for a while.
+    gap = max((ball.x - place.x).abs(), (ball.y - place.y).abs()) - widest - margin
+    tick += max(gap / ball_radius, 1)
+  }
+
+  blank
 }
 
 fn browning_at(fraction_of_radius: F64) -> F64 {

@@ -42,3 +42,25 @@ fn shows_on_rim(rolls: [Roll], center: Point, radius: F64) -> Bool {
     reaches(rolls, (Vector.of(center) + Vector.at_angle(0.1 * F64(i)) * radius).point())
   })
 }
+
+fn reaches_by_every_tick(rolls: [Roll], place: Point, margin: Length) -> Bool {
+  var blank = 1.0
+  for rolled in rolls {
+    for tick in 1..rolled.track.size {
+      warmed = scorch(rolled, tick)
+      distance = Vector.between(warmed.center, place).length() - F64(margin)
+      blank *= 1.0 - browning_at(distance / singed_radius(warmed))
+    }
+  }
+
+  1.0 - blank >= 0.14
+}
+
+test "passing over the ticks when the ball is far off misses no browned paper" (shots: [Shot; 2]) {
+  rolls = shots.map(it => rolling.roll(lawn(), lawn().tee, it))
+  for place in samples.all_over() {
+    for margin in [0, 190] {
+      expect reaches(rolls, place, margin) == reaches_by_every_tick(rolls, place, margin)
+    }
+  }
+}
