@@ -35,19 +35,30 @@ pub fn singed_radius(warmed: Disc) -> F64 {
 // Whether these putts showed any paper that's within `margin` of the place. Each scorch browns a
 // share of what the others left blank, so faint rims build up where the ball is slow or comes back.
 pub fn reaches(rolls: [Roll], place: Point, margin: Length = 0) -> Bool {
-  var blank = 1.0
-  for rolled in rolls {
-    blank = left_blank(blank, rolled, place, margin) else return true
+  claim result == (blank_after(rolls, place, margin) is none)
+
+  var blank: F64? = 1.0
+  for i, rolled in rolls {
+    invariant identical(blank, blank_after(rolls[..i], place, margin))
+
+    if blank is some(share) { blank = left_blank(share, rolled, place, margin) }
   }
 
-  false
+  blank is none
+}
+
+// Put this way, it's plain that paper stays browned whatever the next putt does.
+spec fn blank_after(rolls: [Roll], place: Point, margin: Length) -> F64? {
+  last = rolls.last() else return 1.0
+  left_blank(try blank_after(rolls[..rolls.size - 1], place, margin), last, place, margin)
 }
 
 // The share that's still blank after one more putt, or none once the paper can be read.
 fn left_blank(before: F64, rolled: Roll, place: Point, margin: Length) -> F64? {
   var blank = before, tick = 1
   while rolled.track.get(tick) is some(ball) {
-    if place.is_within(widest + margin, ball) {
+    gap = max((ball.x - place.x).abs(), (ball.y - place.y).abs()) - widest - margin
+    if gap <= 0 {
       warmed = scorch(rolled, tick)
       distance = Vector.between(warmed.center, place).length() - F64(margin)
       blank *= 1.0 - browning_at(distance / singed_radius(warmed))
@@ -55,7 +66,6 @@ fn left_blank(before: F64, rolled: Roll, place: Point, margin: Length) -> F64? {
     }
 
     // A ball moves at most its radius in a tick, so one that's far off can be ignored for a while.
-    gap = max((ball.x - place.x).abs(), (ball.y - place.y).abs()) - widest - margin
     tick += max(gap / ball_radius, 1)
   }
 
