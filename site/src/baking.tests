@@ -1,6 +1,7 @@
 // Guesses that a putt has set, as the player meets them on the first sheet of round 1.
-import test_tabs { BrowserTab, css }
+import test_tabs { BrowserTab, css, wait }
 import ./player { drag, findings, look_at, mm, opening, play, tap }
+import ./rules/samples { saved_at }
 
 with test_tabs
 
@@ -39,6 +40,8 @@ test "the eraser takes both loose ends of a line, and Undo brings them back" {
   play(tab, [opening])
   drag(tab, "Erase", [mm(290, 150)])
   if is_undone { tab.click("Undo") }
+  for across in [263, 274] { expect look_at(tab, mm(across, 150).point()) == :baked }
+  for across in [260, 277] { expect look_at(tab, mm(across, 150).point()) != :baked }
   for across in [245, 290] {
     expect look_at(tab, mm(across, 150).point()) == if is_undone { :penciled } else { :blank }
   }
@@ -122,4 +125,33 @@ test "a round that was saved before guesses could be set has the rule applied to
   drag(tab, "Erase", [mm(265, 140), mm(123, 154)])
   play(tab, [tap])
   expect findings(tab) == ["0% right", "no guess", "30 mm off"]
+}
+
+// The opening browns all three lines, and only the first lies on a slope.
+test "a guess looks baked in once the ball has stopped, and the same whether it's right or wrong" {
+  set_time_limit(120s)
+  tab = player.resume(saved_at(1, :note, []))
+  (right, wrong, wall, cross) = (mm(246, 95), mm(265, 140), mm(268, 150), mm(123, 154))
+  for (tool, place) in [("Slope", right), ("Slope", wrong), ("Wall", wall)] {
+    drag(tab, tool, [place - mm(3, 0), place + mm(3, 0)])
+  }
+
+  drag(tab, "Hole", [cross])
+  lines = [right, wrong, wall].map(it => it.point())
+  tab.click("Putt")
+  player.pull_back(tab, opening)
+  tab.pointer_up()
+  wait(1s)
+  expect player.advice(tab).ends_with("…") and lines.all(it => look_at(tab, it) != :baked)
+  player.wait_for_ball(tab)
+  expect lines.all(it => look_at(tab, it) == :baked) and look_at(tab, cross.point()) == :penciled
+  expect player.color_at(tab, lines[0]) == player.color_at(tab, lines[1])
+
+  player.pull_back(tab, tap)
+  tab.pointer_up()
+  expect lines.all(it => look_at(tab, it) == :baked) and look_at(tab, cross.point()) == :penciled
+  player.wait_for_ball(tab)
+  expect look_at(tab, cross.point()) == :baked
+  tab.reload()
+  expect (lines + [cross.point()]).all(it => look_at(tab, it) == :baked)
 }

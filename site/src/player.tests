@@ -69,12 +69,13 @@ pub fn is_in_view(game: Play, place: Point) -> Bool {
     and not game.rolls.any(rolled => rolled.track.any(it => it.is_within(110, place)))
 }
 
-pub type Look = blank | browned | inked | penciled | other
+pub type Look = blank | browned | inked | penciled | baked | other
 
 pub fn look_at(tab: BrowserTab, place: Point) -> Look {
   color = color_at(tab, place)
   if color.r > 225 and color.b > 185 { return :blank }
   if color.r > 170 and color.g > 110 and color.b < 150 { return :browned }
+  if color.r < 35 and color.b > color.r + 10 { return :baked }
   if 60 < color.r < 170 and color.b > color.r - 20 { return :penciled }
   if color.r > color.b + 15 and color.g < 90 { :inked } else { :other }
 }

@@ -26,7 +26,7 @@ pub view SheetOfPaper() {
 
   task repaint {
     run while @frame.width > 0 and @frame.height > 0
-    restart on @frame, game.phase, game.hole.marks, hand.gesture, hand.nib
+    restart on @frame, game.phase, game.hole.marks, game.baked, hand.gesture, hand.nib
 
     pen = @screen else return
     if @layers is none or drawing.frame_of(pen) != @frame {
@@ -88,6 +88,10 @@ fn paint_marks(pen: Pen) {
     } else {
       graphite.draw(pen, mark)
     }
+  }
+
+  if game.phase != :revealed {
+    for part in game.baked { graphite.draw_baked(pen, part) }
   }
 
   if hand.gesture is some(:erasing(eraser, _)) { graphite.draw_eraser(pen, eraser) }

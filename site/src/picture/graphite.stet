@@ -9,6 +9,9 @@ import ./drawing { Pen, line }
 
 const gray = "rgb(58 62 72 / 0.62)"
 const blue = "rgb(50 100 165 / 0.5)"
+const baked_gray = "#1b2030"
+const baked_blue = "#10286b"
+const glaze = "#f3f0ea"
 const green = "#1f9d6b"
 const red = "#d01f3c"
 
@@ -16,10 +19,35 @@ pub fn draw(pen: Pen, mark: Mark) {
   match mark.subject {
     :wall => scribble(pen, mark, 42.0, gray)
     :slope => scribble(pen, mark, 64.0, blue)
-    :hole => draw_cross(pen, Vector.of(mark.start()))
+    :hole => draw_cross(pen, Vector.of(mark.start()), gray)
     :ruled_line => drawing.dashed(pen, 130.0, 70.0, () => {
       line(pen, mark.points.map(it => Vector.of(it)), 18.0, gray)
     })
+  }
+}
+
+// Goes over the part of a mark that the heat has set, in a hard, dark line. A pale glaze tells that
+// from ink. Shading gets only a thin line, or it would hide the ink for good.
+pub fn draw_baked(pen: Pen, part: Mark) {
+  match part.subject {
+    :wall => {
+      trace_line(pen, part, 76.0, glaze)
+      trace_line(pen, part, 48.0, baked_gray)
+    }
+    :slope => trace_line(pen, part, 24.0, baked_blue)
+    :hole => {
+      draw_cross(pen, Vector.of(part.start()), glaze, spread: 38.0)
+      draw_cross(pen, Vector.of(part.start()), baked_gray, spread: 10.0)
+    }
+    :ruled_line => {}
+  }
+}
+
+// The dot shows a stretch that has only one point.
+fn trace_line(pen: Pen, mark: Mark, width: F64, color: Str) {
+  for points in mark.stretches() {
+    drawing.dot(pen, Vector.of(points[0]), width / 2.0, color)
+    line(pen, points.map(it => Vector.of(it)), width, color)
   }
 }
 
@@ -78,12 +106,12 @@ fn shaken(point: Point, distance: F64) -> Vector {
   Vector.of(point) + Vector.at_angle(F64(point.x * 7 + point.y * 13)) * distance
 }
 
-fn draw_cross(pen: Pen, center: Vector) {
+fn draw_cross(pen: Pen, center: Vector, color: Str, spread: F64 = 0.0) {
   arm = Vector { x: 130.0, y: 120.0 }
-  line(pen, [center - arm, center + arm], 42.0, gray)
-  line(pen, [center - arm.turned(), center + arm.turned()], 42.0, gray)
-  drawing.ring(pen, center, F64(pencil.cross_radius), 22.0, gray)
-  drawing.ring(pen, center + 12.0, F64(pencil.cross_radius) + 8.0, 10.0, gray)
+  line(pen, [center - arm, center + arm], 42.0 + spread, color)
+  line(pen, [center - arm.turned(), center + arm.turned()], 42.0 + spread, color)
+  drawing.ring(pen, center, F64(pencil.cross_radius), 22.0 + spread, color)
+  drawing.ring(pen, center + 12.0, F64(pencil.cross_radius) + 8.0, 10.0, color)
 }
 
 pub fn draw_eraser(pen: Pen, place: Point) {
