@@ -55,6 +55,7 @@ h1 em {
 .tally dd { margin: 0; color: var(--brass); font-size: 1.6rem; font-variant-numeric: lining-nums tabular-nums; }
 
 #advice { margin: 0; color: var(--muted-foreground); font-style: italic; text-align: center; }
+#advice.refusal { color: var(--brass); }
 #advice.verdict { color: var(--foreground); font-size: 1.5rem; line-height: 1.15; }
 
 .scorecard { border: 0; background: none; font-size: 0.95rem; font-variant-numeric: lining-nums; }

@@ -24,6 +24,8 @@ live could_start_guessing =
 
 live advice: Text = match game.phase {
   :at_rest if hand.aim is some(shot) => "Power {shot.power}%"
+  :at_rest if hand.refused == :hole => "That cross is set: a putt has shown the hole."
+  :at_rest if hand.refused is not none => "That stretch is set: a putt has browned it."
   :at_rest if @could_start_guessing => "Putt again, or first pencil in a wall, a slope or the hole."
   :at_rest => hand.tool.advice
   :rolling(_) => "The paper browns where the ball goes…"
@@ -45,7 +47,7 @@ view Page() {
       </div>
     </div>
     <footer>
-      <p id="advice" role="status" class.verdict={game.is_revealed}>{@advice}</p>
+      <p id="advice" role="status" class.verdict={game.is_revealed} class.refusal={hand.refused is not none}>{@advice}</p>
       if game.is_revealed { <Onward/> } else { <Toolbar/> }
     </footer>
     <aside>

@@ -5,6 +5,8 @@ import ./rules/samples { saved_at }
 
 with test_tabs
 
+const cross_stays = "That cross is set: a putt has shown the hole."
+
 // That wall is all right, and these putts never brown it.
 fn begin_with_a_good_wall() -> BrowserTab {
   tab = player.begin()
@@ -24,6 +26,7 @@ test "a wrong wall that a putt has browned can't be erased, even after a reload"
   play(tab, [opening])
   for _ in 0..2 {
     drag(tab, "Erase", [mm(258, 140), mm(272, 140)])
+    expect player.advice(tab) == "That stretch is set: a putt has browned it."
     expect tab.is_disabled("Undo")
     tab.reload()
   }
@@ -56,6 +59,7 @@ test "a line that no putt has browned can still be erased" {
   drag(tab, "Wall", [mm(50, 150), mm(50, 190)])
   play(tab, [opening])
   drag(tab, "Erase", [mm(50, 170)])
+  expect player.advice(tab) == "Rub over a mark to take it away."
   play(tab, [tap, tap])
   expect findings(tab)[0] == "100% right"
 }
@@ -66,8 +70,15 @@ test "once the hole has shown, the cross can't be undone, erased or moved" {
   for down in [124, 154] { drag(tab, "Hole", [mm(123, down)]) }
   play(tab, [opening, tap])
   expect tab.is_disabled("Undo")
-  drag(tab, "Erase", [mm(123, 154)])
-  drag(tab, "Hole", [mm(123, 124)])
+  for (tool, place) in [("Erase", mm(123, 154)), ("Hole", mm(123, 124))] {
+    drag(tab, tool, [place])
+    expect player.advice(tab) == cross_stays
+  }
+
+  tab.press("h")
+  expect player.advice(tab) == "Put a cross where you think the hole is."
+  for key in ["left", "space"] { tab.press(key) }
+  expect player.advice(tab) == cross_stays
   play(tab, [tap])
   expect findings(tab)[2] == "30 mm off"
   expect tab.texts(css(".scorecard tbody tr"))[0] == "A Short Note 5 3 50%"

@@ -30,6 +30,9 @@ pub type Gesture =
 pub var tool = Tool.putter
 pub var gesture: Gesture? = none
 
+// The kind of baked guess that the last gesture tried to erase or move.
+pub var refused: Subject? = none
+
 // Only the pointer that began a gesture can move it or end it.
 var pointer: Int? = none
 
@@ -55,18 +58,21 @@ pub live marks: List<Mark> = match @gesture {
 pub fn pick_up(chosen: Tool) {
   abandon()
   @tool = chosen
+  @refused = none
   if chosen == :putter { @nib = none }
 }
 
 pub fn undo() {
   abandon()
+  @refused = none
   game.undo_mark()
 }
 
 pub fn face_sheet(is_on_end: Bool) { @is_turned = is_on_end }
 
 fn begin(place: Vector) {
-  if @tool == :hole and pencil.cross(game.baked) is not none { return }
+  @refused = if @tool == :hole { pencil.cross(game.baked)?.subject } else { none }
+  if @refused is not none { return }
   @gesture = match @tool {
     :putter => :pulling(place, place)
     :wall => new_mark(:wall, place)
@@ -88,11 +94,17 @@ fn drag_to(place: Vector) {
     some(:pulling(_, held)) => held = place
     some(:marking(mark)) => mark.drag_to(place.point())
     some(:erasing(eraser, left)) => {
-      left = pencil.erased(left, eraser, place.point(), it => game.hole.baked_part(it))
+      left = pencil.erased(left, eraser, place.point(), it => spare_baked_part(it))
       eraser = place.point()
     }
     some(:aiming_by_keys(_)) | none => {}
   }
+}
+
+fn spare_baked_part(mark: Mark) -> Mark? {
+  part = try game.hole.baked_part(mark)
+  @refused = part.subject
+  part
 }
 
 fn pulled_back(pull: Vector) -> Shot? {

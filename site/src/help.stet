@@ -28,6 +28,12 @@ pub view Help() {
         "the ball takes no notice. When it drops, the whole sheet warms and your guesses are marked."
       </p>
       <p>
+        <strong>"The heat sets the pencil. "</strong>
+        "Once a putt browns the paper under a guessed wall or slope, that stretch is baked in, right "
+        "or wrong. So is your cross, once any of the hole shows. What’s set can’t be erased or "
+        "moved, and Undo goes back only as far as the last putt."
+      </p>
+      <p>
         <strong>"Or use the keys. "</strong>
         "Left and Right aim, Up and Down set the power, and Space putts. With a pencil, the arrows "
         "move it, and Space puts it down or lifts it. Hold Shift for small steps."

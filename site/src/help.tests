@@ -5,6 +5,7 @@ test "the help opens and closes, and keys pressed in it don't play" with test_ta
   tab = player.begin()
   tab.click(role(:button, "How to play"))
   expect tab.is_visible(role(:dialog)) and tab.is_visible("Guess at a wall")
+  expect tab.has_text(role(:dialog), "What’s set can’t be erased or moved")
   for key in ["up", "space", "w"] { tab.press(key) }
   tab.click("Back to the sheet")
   expect not tab.is_visible(role(:dialog)) and player.strokes(tab) == "0"
