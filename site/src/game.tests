@@ -1,7 +1,7 @@
 import json
 import random
-import test_tabs { BrowserTab, css, open_blank_tab, open_tab, wait }
-import ./player { look_at, strokes }
+import test_tabs { css, open_blank_tab, open_tab, wait }
+import ./player { look_at, saved_in, strokes }
 import ./rules/caddie
 import ./rules/samples { at, first_edition_text, saved_at }
 
@@ -93,10 +93,6 @@ test "a bad link, damaged storage and a full disk still give a game" {
   tab.set_frame_rate(4)
   player.putt(tab, gentle)
   expect strokes(tab) == "1"
-}
-
-fn saved_in(tab: BrowserTab) -> round.SavedRound {
-  json.decode<Shelf>(tab.stored(:local, "rounds") else panic("nothing is saved")).rounds[0]
 }
 
 test "a round that the first edition saved goes on, and each putt keeps its own edition" {

@@ -137,6 +137,10 @@ pub fn play(tab: BrowserTab, shots: [Shot]) {
   for shot in shots { putt(tab, shot) }
 }
 
+pub fn saved_in(tab: BrowserTab) -> SavedRound {
+  json.decode<Shelf>(tab.stored(:local, "rounds") else panic("nothing is saved")).rounds[0]
+}
+
 pub fn findings(tab: BrowserTab) -> List<Text> { tab.texts(css("#findings dd")) }
 
 pub fn strokes(tab: BrowserTab) -> Text { tab.texts(css("#strokes")).join("") }
