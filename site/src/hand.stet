@@ -21,11 +21,12 @@ pub table Tool | label: Str | advice: Str {
   eraser       | "Erase"    | "Rub over a mark to take it away."
 }
 
+// `held` is where the hand is now, which may be off the paper.
 pub type Gesture =
   | pulling(anchor: Vector, held: Vector)
   | aiming_by_keys(Shot)
-  | marking(Mark)
-  | erasing(eraser: Point, left: List<Mark>)
+  | marking(held: Vector, mark: Mark)
+  | erasing(held: Vector, left: List<Mark>)
 
 pub var tool = Tool.putter
 pub var gesture: Gesture? = none
@@ -50,7 +51,7 @@ pub live aim: Shot? = match @gesture {
 
 // The marks as they'd be if the gesture ended now.
 pub live marks: List<Mark> = match @gesture {
-  some(:marking(mark)) => pencil.with_mark(game.hole.marks, mark)
+  some(:marking(held, mark)) if mark.subject != :hole or held.is_on_paper() => pencil.with_mark(game.hole.marks, mark)
   some(:erasing(_, left)) => left
   else => game.hole.marks
 }
@@ -79,23 +80,29 @@ fn begin(place: Vector) {
     :slope => new_mark(:slope, place)
     :hole => new_mark(:hole, place)
     :ruler => new_mark(:ruled_line, place)
-    :eraser => :erasing(place.point(), game.hole.marks)
+    :eraser => :erasing(place, game.hole.marks)
   }
 
   drag_to(place)
 }
 
 fn new_mark(subject: Subject, place: Vector) -> Gesture {
-  :marking(Mark { subject, points: [place.point()], strokes_seen: game.hole.strokes() })
+  :marking(place, Mark { subject, points: [place.point()], strokes_seen: game.hole.strokes() })
 }
 
 fn drag_to(place: Vector) {
   match edit @gesture {
     some(:pulling(_, held)) => held = place
-    some(:marking(mark)) => mark.drag_to(place.point())
-    some(:erasing(eraser, left)) => {
-      left = pencil.erased(left, eraser, place.point(), it => spare_baked_part(it))
-      eraser = place.point()
+    some(:marking(held, mark)) => {
+      mark.follow(held, place)
+      held = place
+    }
+    some(:erasing(held, left)) => {
+      if vector.over_paper(held, place) is some((from, to)) {
+        left = pencil.erased(left, from, to, it => spare_baked_part(it))
+      }
+
+      held = place
     }
     some(:aiming_by_keys(_)) | none => {}
   }
@@ -133,7 +140,10 @@ pub fn press(event: PointerEvent) {
   if event.button != 0 or @pointer is not none or not game.is_players_turn { return }
   @pointer = event.id
   @nib = none
-  begin(place_of(event))
+
+  // A press on the very rim is on the paper, though it may be reported a fraction of a pixel outside.
+  place = place_of(event)
+  begin(if place.is_on_paper() { place } else { Vector.of(place.point()) })
 }
 
 pub fn move(event: PointerEvent) {

@@ -43,12 +43,14 @@ pub fn draw_baked(pen: Pen, part: Mark) {
   }
 }
 
-// The dot shows a stretch that has only one point.
 fn trace_line(pen: Pen, mark: Mark, width: F64, color: Str) {
-  for points in mark.stretches() {
-    drawing.dot(pen, Vector.of(points[0]), width / 2.0, color)
-    line(pen, points.map(it => Vector.of(it)), width, color)
-  }
+  for points in mark.stretches() { line_or_dot(pen, points, width, color) }
+}
+
+// A stretch may have only one point. That's judged like any other, so it has to show.
+fn line_or_dot(pen: Pen, points: [Point], width: F64, color: Str) {
+  if points.all(it => it == points[0]) { return drawing.dot(pen, Vector.of(points[0]), width / 2.0, color) }
+  line(pen, points.map(it => Vector.of(it)), width, color)
 }
 
 // Draws a mark in colors that show how close it was.
@@ -68,11 +70,10 @@ pub fn draw_judged(pen: Pen, game: Play, mark: Mark) {
 fn draw_verdicts(pen: Pen, mark: Mark, verdicts: [Verdict]) {
   for i, verdict in verdicts {
     (from, to) = mark.piece(i)
-    piece = [Vector.of(from), Vector.of(to)]
     match verdict {
-      :right => line(pen, piece, 64.0, green)
-      :wrong => drawing.dot(pen, piece[1], 23.0, red)
-      :traced => line(pen, piece, 30.0, "#85817c")
+      :right => line_or_dot(pen, [from, to], 64.0, green)
+      :wrong => drawing.dot(pen, Vector.of(to), 23.0, red)
+      :traced => line_or_dot(pen, [from, to], 30.0, "#85817c")
     }
   }
 }
@@ -97,7 +98,7 @@ fn draw_miss(pen: Pen, guess: Point, hole: Point, millimeters: Int) {
 // A second, shakier pass gives the line a pencil's grain.
 fn scribble(pen: Pen, mark: Mark, width: F64, color: Str) {
   for points in mark.stretches() {
-    line(pen, points.map(it => Vector.of(it)), width, color)
+    line_or_dot(pen, points, width, color)
     line(pen, points.map(it => shaken(it, width * 0.45)), width / 3.5, color)
   }
 }

@@ -15,6 +15,7 @@ pub data Mark { subject: Subject, points: List<Point>, strokes_seen: Size, lifts
 pub Mark is Json
 
 // Freehand points are this far apart however fast the hand moves, so a count of them is a length.
+// Only the last step to the paper's edge may be shorter.
 const spacing = 60.0
 pub const eraser_radius: Length = 220
 
@@ -71,6 +72,24 @@ pub fn Mark.drag_to(edit self, point: Point) {
     :wall | :slope => while Vector.between(@end(), point).length() >= spacing {
       next = Vector.of(@end()) + Vector.between(@end(), point).with_length(spacing)
       @points.push(next.point())
+    }
+  }
+}
+
+// Follows a hand that may leave the paper, or come back to it.
+pub fn Mark.follow(edit self, from: Vector, to: Vector) {
+  match @subject {
+    :hole => if to.is_on_paper() { @drag_to(to.point()) }
+    :ruled_line => if vector.over_paper(Vector.of(@start()), to) is some((_, end)) { @drag_to(end) }
+    :wall | :slope => {
+      (start, end) = vector.over_paper(from, to) else return
+      if not from.is_on_paper() {
+        @lifts.push(@points.size)
+        @points.push(start)
+      }
+
+      @drag_to(end)
+      if not to.is_on_paper() and @end() != end { @points.push(end) }
     }
   }
 }

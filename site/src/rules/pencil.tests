@@ -15,6 +15,24 @@ test "a ruled line keeps its ends, and a guess at the hole follows the hand" {
   expect drawn(:hole, at(0, 0), at(500, 900)).points == [at(500, 900)]
 }
 
+test "a line goes to the edge and on from where the hand came back, and is erased as one" {
+  var line = drawn(:wall, at(1000, 100), at(1000, 100))
+  path = [(1000.0, 100.0), (1000.0, -50.0), (3000.0, -50.0), (3000.0, 130.0)].map(
+    ((x, y)) => Vector { x, y }
+  )
+  for i in 1..path.size { line.follow(path[i - 1], path[i]) }
+  expect line.stretches()
+    == [[at(1000, 100), at(1000, 40), at(1000, 0)], [at(3000, 0), at(3000, 60), at(3000, 120)]]
+  expect erased_loose([line], at(2000, 0), at(2000, 0)) == [line]
+  expect erased_loose([line], at(3000, 0), at(3000, 0)).is_empty()
+}
+
+test "the edge itself is paper, so the keys can draw along it" {
+  var line = drawn(:wall, at(1000, 8000), at(1000, 8000))
+  line.follow(Vector.of(at(1000, 8000)), Vector.of(at(1200, 8000)))
+  expect line == drawn(:wall, at(1000, 8000), at(1200, 8000))
+}
+
 test "a second guess at the hole replaces the first, and nothing else" {
   line = drawn(:wall, at(0, 0), at(500, 0))
   (first, second) = (drawn(:hole, at(1, 1), at(1, 1)), drawn(:hole, at(2, 2), at(2, 2)))

@@ -33,3 +33,22 @@ pub fn Vector.point(self) -> Point {
     y: @y.round().to_int_clamped(0, paper.height),
   }
 }
+
+pub fn Vector.is_on_paper(self) -> Bool {
+  0.0 <= @x <= F64(paper.width) and 0.0 <= @y <= F64(paper.height)
+}
+
+// The two ends of as much of a straight path as lies on the paper.
+pub fn over_paper(from: Vector, to: Vector) -> (Point, Point)? {
+  (left, right) = try fractions_within(from.x, to.x, F64(paper.width))
+  (top, bottom) = try fractions_within(from.y, to.y, F64(paper.height))
+  (first, last) = (max(left, top), min(right, bottom))
+  if first > last { none } else { (from.toward(to, first).point(), from.toward(to, last).point()) }
+}
+
+// The fractions of the way at which a path is first and last between 0 and `size`, along one axis.
+fn fractions_within(from: F64, to: F64, size: F64) -> (F64, F64)? {
+  if max(from, to) < 0.0 or min(from, to) > size { return none }
+  if from == to { return (0.0, 1.0) }
+  ((from.clamp(0.0, size) - from) / (to - from), (to.clamp(0.0, size) - from) / (to - from))
+}
