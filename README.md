@@ -12,30 +12,30 @@ Chromium.
     stet test           # runs the tests, which need Node 22.15 and Chromium
     stet release        # writes the site to site/dist
 
-## Open questions for the owner
-
-- **Should a guess be final once a putt has shown whether it's right?** Today it isn't. A player can
-  erase the lines that turned out wrong, or place many crosses and, once the hole shows, Undo back
-  to the nearest. Both raise the Pencil score, and neither touches the strokes. Fixing the marks at
-  each putt would stop that, but nobody could then correct an earlier guess.
-- **Should the pencil lift when it leaves the paper?** Today it runs along the edge, and that stretch
-  is drawn and judged like the rest.
-- **Should a thirteenth round push out an unfinished one?** Today the one that was played longest
-  ago goes, with no warning, and its link then starts it afresh.
-
 ## How to play
 
 - **Putt** by dragging back anywhere on the paper and letting go. A long putt shows more, and a slow
   ball browns a wider track. A fast one skips over the hole. Escape calls off a putt.
 - **Guess** between putts, with the Wall, Slope and Hole pencils. Ruler lines are for following
-  arrows, and aren't judged. Erase and Undo work on marks, and never on strokes.
+  arrows, and aren't judged. Erase and Undo work on marks, and never on strokes. Undo goes back no
+  further than the last putt.
 - **When the ball drops,** the whole sheet warms and your guesses are judged.
 - **By keyboard,** the arrows aim or move the pencil, and Space putts or draws. The page's help has
   the rest.
 
 The address names the round, so a friend who opens it gets the same six sheets. The browser keeps
-the last twelve rounds that you played, and a reload doesn't take back a putt. If the browser won't
-save, the page says so, and the game lasts only until the next reload.
+the last twelve rounds that you played, finished or not, and a reload doesn't take back a putt. If
+the browser won't save, the page says so, and the game lasts only until the next reload.
+
+**The heat sets the pencil.** A stretch of a Wall or Slope line is set when a later putt browns the
+blank paper that it was drawn on. The cross is set when a putt first shows any of the hole. What's
+set looks baked in, can't be erased or moved, and is judged whether it's right or wrong. The eraser
+takes all the rest of a line that it touches. Ruler lines are never set, and nor is a line or a cross
+that was drawn on browned paper, or a cross that was placed once the hole had shown.
+
+**At the paper's edge** a Wall or Slope line stops, and goes on from wherever the drag comes back.
+It's still one line, to Undo and to the eraser. A Ruler line keeps its direction and ends at the
+edge. A cross that's let go off the paper isn't placed, and the eraser rubs nothing there.
 
 **Scores.** Par is 4, plus 1 for each half a sheet's width of the way to the hole, with no
 diagonals. The sheet counts as 300 by 200 mm. A wall line scores the share of its length that's
@@ -74,6 +74,18 @@ page calls to putt, pencil, save and move on. The handlers and the drawing have 
   dropped.
 - Only tested: that the page passes on the shot that was aimed, however many marks there are.
 
+**Once a guess is set, nothing removes it or changes how it's judged.**
+- Proved: after any putt or any change to the marks, each point that was set is still there and still
+  set, as the same kind of guess with the same date. No other cross takes a set one's place. For the
+  marks, that's because every change is checked, and refused if it would alter what's set.
+- Only tested: which points are set, that a point is judged by just its kind, place and date, and
+  that fair changes get through. A plain model follows random drawing, erasing, putting and reloading.
+- Only tested: how far Undo goes, a second tab, the baked look, and what the page says.
+
+**Only what's drawn on the paper is judged.**
+- Only tested, by drags of each tool that wander over the edges and corners. A line that an earlier
+  version drew along the edge is still judged, since a save doesn't say where the hand went.
+
 **The generator rejects any layout without a ball-wide passage.**
 - Proved: every course has a chain of overlapping discs from the tee to the hole, and at every point
   in them the ball is on the paper and overlaps no wall. Points are whole units of 1/40 mm.
@@ -101,8 +113,8 @@ page calls to putt, pencil, save and move on. The handlers and the drawing have 
 - Only tested: that the buttons use that number.
 
 **What's drawn on browned paper doesn't count.**
-- Only tested. The picture and the judging take each scorch's size and fading from
-  rules/warmth.stet, and a page test finds that they agree to within half a millimeter.
+- Only tested. The picture, the judging and the setting of guesses take each scorch's size and fading
+  from rules/warmth.stet, and a page test finds that they agree to within half a millimeter.
 
 The rest of the judging, the eraser, par and the scorecard are only tested. The sounds run in the
 tests, but nothing checks how they sound.
@@ -116,11 +128,12 @@ tests, but nothing checks how they sound.
 | game.stet, hand.stet | The round's state, and the player's gestures. |
 | The other files | Views, keys and sound. |
 
-A saved round is its number and its shots, and each shot names the edition of the physics that it
+A saved round is its number, marks and shots, and each shot names the edition of the physics that it
 was played with. So a change to the physics needs a new edition in rules/forces.stet, and has to
 leave the earlier ones as they are. A change to the generator changes rounds in progress and shared
 links, and should come with a new storage key. Tests in rules/round.tests and rules/shelf.tests
-replay recorded rounds, to notice either.
+replay recorded rounds, to notice either. What's set isn't saved: rules/baking.stet works it out
+from the putts and each mark's date, and the code calls it "baked".
 
 It uses Stet's look, icons, dialog, toasts, tooltips, shortcuts, data_table and undo. It leaves
 extra/zoomable, whose drag would compete with putting and drawing. The whole sheet always fits the
