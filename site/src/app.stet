@@ -47,7 +47,14 @@ view Page() {
       </div>
     </div>
     <footer>
-      <p id="advice" role="status" class.verdict={game.is_revealed} class.refusal={hand.refused is not none}>{@advice}</p>
+      <p
+        id="advice"
+        role="status"
+        class.verdict={game.is_revealed}
+        class.refusal={hand.refused is not none}
+      >
+        {@advice}
+      </p>
       if game.is_revealed { <Onward/> } else { <Toolbar/> }
     </footer>
     <aside>

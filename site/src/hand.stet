@@ -51,7 +51,8 @@ pub live aim: Shot? = match @gesture {
 
 // The marks as they'd be if the gesture ended now.
 pub live marks: List<Mark> = match @gesture {
-  some(:marking(held, mark)) if mark.subject != :hole or held.is_on_paper() => pencil.with_mark(game.hole.marks, mark)
+  some(:marking(held, mark)) if mark.subject != :hole or held.is_on_paper() =>
+    pencil.with_mark(game.hole.marks, mark)
   some(:erasing(_, left)) => left
   else => game.hole.marks
 }
@@ -141,7 +142,8 @@ pub fn press(event: PointerEvent) {
   @pointer = event.id
   @nib = none
 
-  // A press on the very rim is on the paper, though it may be reported a fraction of a pixel outside.
+  // A press on the very rim is on the paper, though it may be reported a fraction of a pixel
+  // outside.
   place = place_of(event)
   begin(if place.is_on_paper() { place } else { Vector.of(place.point()) })
 }

@@ -94,7 +94,10 @@ fn paint_marks(pen: Pen) {
     for part in game.baked { graphite.draw_baked(pen, part) }
   }
 
-  if hand.gesture is some(:erasing(held, _)) and held.is_on_paper() { graphite.draw_eraser(pen, held.point()) }
+  if hand.gesture is some(:erasing(held, _)) and held.is_on_paper() {
+    graphite.draw_eraser(pen, held.point())
+  }
+
   if hand.nib is some(nib) { graphite.draw_pencil(pen, nib) }
 }
 

@@ -49,7 +49,10 @@ fn trace_line(pen: Pen, mark: Mark, width: F64, color: Str) {
 
 // A stretch may have only one point. That's judged like any other, so it has to show.
 fn line_or_dot(pen: Pen, points: [Point], width: F64, color: Str) {
-  if points.all(it => it == points[0]) { return drawing.dot(pen, Vector.of(points[0]), width / 2.0, color) }
+  if points.all(it => it == points[0]) {
+    return drawing.dot(pen, Vector.of(points[0]), width / 2.0, color)
+  }
+
   line(pen, points.map(it => Vector.of(it)), width, color)
 }
 

@@ -43,7 +43,11 @@ pub fn over_paper(from: Vector, to: Vector) -> (Point, Point)? {
   (left, right) = try fractions_within(from.x, to.x, F64(paper.width))
   (top, bottom) = try fractions_within(from.y, to.y, F64(paper.height))
   (first, last) = (max(left, top), min(right, bottom))
-  if first > last { none } else { (from.toward(to, first).point(), from.toward(to, last).point()) }
+  if first > last {
+    none
+  } else {
+    (from.toward(to, first).point(), from.toward(to, last).point())
+  }
 }
 
 // The fractions of the way at which a path is first and last between 0 and `size`, along one axis.
