@@ -16,10 +16,11 @@ Chromium.
 
 - **Putt** by dragging back anywhere on the paper and letting go. A long putt shows more, and a slow
   ball browns a wider track. A fast one skips over the hole. Escape calls off a putt.
-- **Guess** between putts, with the Wall, Slope and Hole pencils. Ruler lines are for following
-  arrows, and aren't judged. Erase and Undo work on marks, and never on strokes. Undo goes back no
-  further than the last putt.
-- **When the ball drops,** the whole sheet warms and your guesses are judged.
+- **Guess** between putts, with the Wall, Slope, Sand and Hole pencils. Ruler lines are for
+  following arrows, and aren't judged. Erase and Undo work on marks, and never on strokes. Undo goes
+  back no further than the last putt.
+- **When the ball drops,** the whole sheet warms and your guesses are judged. The ink that you
+  charted turns blue, and a good chart earns strokes back.
 - **By keyboard,** the arrows aim or move the pencil, and Space putts or draws. The page's help has
   the rest.
 
@@ -27,24 +28,43 @@ The address names the round, so a friend who opens it gets the same six sheets. 
 the last twelve rounds that you played, finished or not, and a reload doesn't take back a putt. If
 the browser won't save, the page says so, and the game lasts only until the next reload.
 
-**The heat sets the pencil.** A stretch of a Wall or Slope line is set when a later putt browns the
-blank paper that it was drawn on. The cross is set when a putt first shows any of the hole. What's
-set looks baked in, can't be erased or moved, and is judged whether it's right or wrong. The eraser
-takes all the rest of a line that it touches. Ruler lines are never set, and nor is a line or a cross
-that was drawn on browned paper, or a cross that was placed once the hole had shown.
+**The heat sets the pencil.** A stretch of a Wall, Slope or Sand line is set when a later putt
+browns the blank paper that it was drawn on. The cross is set when a putt first shows any of the
+hole. What's set looks baked in, can't be erased or moved, and is judged whether it's right or wrong.
+The eraser takes all the rest of a line that it touches. Ruler lines are never set, and nor is a line
+or a cross that was drawn on browned paper, or a cross that was placed once the hole had shown.
 
-**At the paper's edge** a Wall or Slope line stops, and goes on from wherever the drag comes back.
-It's still one line, to Undo and to the eraser. A Ruler line keeps its direction and ends at the
-edge. A cross that's let go off the paper isn't placed, and the eraser rubs nothing there.
+**At the paper's edge** a Wall, Slope or Sand line stops, and goes on from wherever the drag comes
+back. It's still one line, to Undo and to the eraser. A Ruler line keeps its direction and ends at
+the edge. A cross that's let go off the paper isn't placed, and the eraser rubs nothing there.
 
-**Scores.** Par is 4, plus 1 for each half a sheet's width of the way to the hole, with no
-diagonals. The sheet counts as 300 by 200 mm. A wall line scores the share of its length that's
-within 6 mm of a wall, and a slope line the share that's on a slope. A cross within 5 mm of the
-hole's center scores 100%, and loses 2 for each further millimeter. The card's Pencil column is the
-mean over the kinds that you guessed. A line or a cross that you draw on browned paper doesn't
-count, and nor does a cross that's drawn once any of the hole has shown. Paper counts as browned
-once it's 14% of the way from blank to brown, so a guess on the faintest fringe of a track is still
-a guess.
+**Par** is 4, plus 1 for each half a sheet's width of the way to the hole, with no diagonals. The
+card shows it for the sheet in play, but its totals cover only the sheets that have been holed.
+
+**The Chart** counts how much you found. The sheet counts as 300 by 200 mm.
+- Only what you drew on blank paper is a guess, and a cross isn't one once any of the hole has
+  shown. Paper counts as browned once it's 14% of the way from blank to brown, so a guess on the
+  faintest fringe of a track is still a guess.
+- A stretch of Wall, Slope or Sand line is right within 6 mm of ink of its own kind, and wrong
+  elsewhere. Ink is *charted* where it lies within 8 mm of a right guess of its kind, and was itself
+  still blank when that guess was drawn.
+- Walls gain 1 point for each 10 mm charted, along their middles. A post is 10 mm of wall, at its
+  center. Slopes and sand gain 1 for each 200 square mm charted.
+- Each kind loses 1 point for each 200 square mm of the sheet within 8 mm of a wrong guess of that
+  kind.
+- In each gain and each loss a place counts once. Each is measured to within a quarter of a point,
+  and rounded to the nearest.
+- A cross within 5 mm of the hole's center is 100% right, and 2% less for each further millimeter.
+  It gains a tenth of that, rounded down, and never loses.
+- The Chart is the gains less the losses, and never below 0.
+
+**Net.** Each full 15 points of a sheet's Chart earns one stroke back, three at most. Net is the
+strokes less those, and never below 1, so no more are earned than that allows. Spare points don't
+carry over. The last sheet's headline is the round's, with the total strokes and the total net.
+
+**In a round that was saved before there was a Chart,** the sheet that's showing is judged the new
+way. A sheet that you'd moved on from keeps its old percentage or dash in the Chart column, adds
+nothing to that total, and has its strokes as its Net.
 
 ## The rules that it keeps
 
@@ -85,6 +105,11 @@ page calls to putt, pencil, save and move on. The handlers and the drawing have 
 **Only what's drawn on the paper is judged.**
 - Only tested, by drags of each tool that wander over the edges and corners. A line that an earlier
   version drew along the edge is still judged, since a save doesn't say where the hand went.
+
+**The Chart can't be padded.** Adding a copied line, a wrong line, or a line on browned paper never
+raises it.
+
+**Until the ball drops, nothing on the page depends on whether a guess is right.**
 
 **The generator rejects any layout without a ball-wide passage.**
 - Proved: every course has a chain of overlapping discs from the tee to the hole, and at every point
