@@ -1,7 +1,7 @@
 import test_tabs { BrowserTab, css, wait }
 import ./player { first_course, is_brass, look_at }
 import ./rules/rolling { Shot }
-import ./rules/samples { at }
+import ./rules/samples { at, saved_at }
 
 with test_tabs
 
@@ -64,4 +64,17 @@ test "the aim points where the ball will go, and the ball is drawn where it stop
   tab.pointer_up()
   player.wait_for_ball(tab)
   expect is_brass(tab, end) and not is_brass(tab, plan.tee)
+}
+
+// The paper once had folds a third of the way from each end. Flecks even out down a column.
+test "the paper has no creases that could be taken for walls, blank or browned" {
+  shots = if each(false, true) { [player.opening, player.tap, player.tap] } else { List<Shot>() }
+  tab = player.resume(saved_at(1, :note, shots))
+  for fold in [4000, 8000] {
+    [left, right] = [fold - 20, fold + 20].map(x => {
+      player.colors_at(tab, List.filled_by(20, i => at(x, 50 + 20 * i))).sum(it => Int(it.b))
+    }) else panic("there are two sides")
+
+    expect (left - right).abs() < 40
+  }
 }

@@ -26,19 +26,6 @@ pub fn draw(pen: Pen, color: Str) {
     end = start + Vector.at_angle(rng.float() * tau) * (15.0 + 70.0 * rng.float())
     drawing.line(pen, [start, end], 7.0, "rgb(110 80 40 / 0.07)")
   }
-
-  for third in 1..=2 { draw_fold(pen, F64(paper.width * third / 3)) }
-}
-
-// The sheet came folded in three, like a letter.
-fn draw_fold(pen: Pen, x: F64) {
-  shade = pen.create_linear_gradient(x - 400.0, 0, x + 400.0, 0)
-  shade.add_color_stop(0, "rgb(110 80 40 / 0)")
-  shade.add_color_stop(0.5, "rgb(110 80 40 / 0.06)")
-  shade.add_color_stop(0.51, "rgb(255 250 235 / 0.14)")
-  shade.add_color_stop(1, "rgb(255 250 235 / 0)")
-  pen.fill_style = shade
-  pen.fill_rect(x - 400.0, 0, 800, paper.height)
 }
 
 fn anywhere(edit rng: Rng) -> Vector {
