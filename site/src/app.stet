@@ -112,7 +112,7 @@ view Onward() {
 view RoundCard() {
   <section>
     <h2>"Round no. {game.current.number}"</h2>
-    <Scorecard scores={game.scores} current={game.current.sheet()}/>
+    <Scorecard scores={game.scores} current={game.current.sheet()} par={game.hole.course.par()}/>
     <div class="row round-buttons">
       <button class="ghost small" on.click={game.new_round()}>
         <Icon name={icons.shuffle}/>"New round"

@@ -12,7 +12,8 @@ test "the next sheet is blank again, and the last one is on the card" {
   player.hole_out(tab, player.first_course)
   tab.click("Next sheet")
   rows = tab.texts(css(".scorecard tbody tr"))
-  expect rows[..2] == ["A Short Note 5 2 60%", "The Postcard"] and rows[6] == "Total 5 2 60%"
+  expect rows[..3] == ["A Short Note 5 2 60%", "The Postcard 5", "The Love Letter"]
+  expect rows[6] == "Total 5 2 60%"
   expect tab.texts(css(".tally dd")) == ["2 of 6", "5", "0"]
   expect tab.is_disabled("Undo")
   for place in [
@@ -30,7 +31,7 @@ test "the card doesn't give away that a rolling ball will drop" {
   player.putt(tab, shots[0])
   player.pull_back(tab, shots[1])
   tab.pointer_up()
-  expect tab.texts(css(".scorecard tbody tr"))[0] == "A Short Note"
+  expect tab.texts(css(".scorecard tbody tr"))[0] == "A Short Note 5"
   player.wait_for_ball(tab)
   expect tab.texts(css(".scorecard tbody tr"))[0] == "A Short Note 5 2 –"
 }
@@ -40,6 +41,11 @@ test "a whole round adds up, and leads to a new one" {
   tab = player.begin()
   for sheet in Sheet.all {
     if sheet != :note { tab.click("Next sheet") }
+    if sheet == :love_letter {
+      rows = tab.texts(css(".scorecard tbody tr"))
+      expect rows[2] == "The Love Letter 8" and rows[6] == "Total 10 4 –"
+    }
+
     player.hole_out(tab, designer.design(1, sheet))
   }
 
