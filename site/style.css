@@ -16,7 +16,7 @@ body { background: radial-gradient(ellipse at 35% 30%, #3a2818, #1a120c 75%) fix
   grid-template:
     "header header" auto
     "sheet  side" minmax(15rem, 1fr)
-    "tools  side" 4.4rem / minmax(0, 1fr) 18rem;
+    "tools  side" minmax(4.4rem, auto) / minmax(0, 1fr) 18rem;
   gap: 0.75rem 1.5rem;
   height: 100dvh;
   max-width: 190dvh;
@@ -121,7 +121,7 @@ h1 em {
     grid-template:
       "header" auto
       "sheet" max(100dvh - 12.5rem, 15rem)
-      "tools" 5.2rem
+      "tools" minmax(5.2rem, auto)
       "side" auto / minmax(0, 1fr);
     gap: 0.5rem;
     height: auto;

@@ -35,6 +35,21 @@ test "a wrong wall that a putt has browned can't be erased, even after a reload"
   expect_walls_about(tab, 82)
 }
 
+test "a Sand line that a putt has browned is set too, before and after a reload" {
+  set_time_limit(120s)
+  tab = player.begin()
+  drag(tab, "Wall", [mm(210, 110), mm(211, 195)])
+  drag(tab, "Sand", [mm(260, 140), mm(270, 140)])
+  play(tab, [opening])
+  for _ in 0..2 {
+    drag(tab, "Erase", [mm(258, 140), mm(272, 140)])
+    expect player.advice(tab) == "That stretch is set: a putt has browned it."
+    expect look_at(tab, mm(265, 140).point()) == :baked
+    expect player.saved_in(tab).marks.map(it => it.subject) == [:wall, :sand]
+    tab.reload()
+  }
+}
+
 test "the eraser takes both loose ends of a line, and Undo brings them back" {
   set_time_limit(120s)
   (is_undone, percent) = each((false, 79), (true, 47))

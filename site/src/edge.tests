@@ -86,7 +86,7 @@ fn are_all_near(places: [Point], others: [Point], reach: paper.Length) -> Bool {
 // A line trails the hand by up to 60 units, and a pixel is about 13.
 test "wherever the hand wanders, a pencil marks the paper that it went over, and no other" {
   set_time_limit(120s)
-  tool = each("Wall", "Slope", "Ruler", "Hole")
+  tool = each("Wall", "Slope", "Sand", "Ruler", "Hole")
   tab = player.begin()
   drag(tab, "Hole", [mm(1, 1)])
   for path in wandering_paths() {

@@ -113,7 +113,7 @@ test "however much is penciled, erased, undone or reloaded, the ball gets the sh
   var rng = random.new(each(1, 2)), shots = List<Shot>()
   tab = player.begin()
   for _ in 0..8 {
-    for tool in ["Erase", "Wall", "Slope", "Hole", "Ruler", "Wall"] {
+    for tool in ["Erase", "Wall", "Slope", "Sand", "Hole", "Ruler", "Wall"] {
       (x, y) = (rng.between(500, 11_000), rng.between(500, 7000))
       player.draw(tab, tool, at(x, y), at(x + 500, y + 500))
     }

@@ -16,6 +16,7 @@ pub table Tool | label: Str | advice: Str {
   putter       | "Putt"     | "Drag back anywhere on the paper, and let go to putt."
   wall         | "Wall"     | "Draw where you think a wall runs."
   slope        | "Slope"    | "Shade where you think a hill or a hollow lies."
+  sand         | "Sand"     | "Shade where you think sand lies."
   hole         | "Hole"     | "Put a cross where you think the hole is."
   ruler        | "Ruler"    | "Rule a line along two arrows, and see where they cross."
   eraser       | "Erase"    | "Rub over a mark to take it away."
@@ -79,6 +80,7 @@ fn begin(place: Vector) {
     :putter => :pulling(place, place)
     :wall => new_mark(:wall, place)
     :slope => new_mark(:slope, place)
+    :sand => new_mark(:sand, place)
     :hole => new_mark(:hole, place)
     :ruler => new_mark(:ruled_line, place)
     :eraser => :erasing(place, game.hole.marks)

@@ -54,10 +54,14 @@ test "each pencil tool leaves a mark, costs nothing and reveals nothing" {
   tab = player.begin()
   player.draw(tab, "Wall", at(7000, 6000), at(9000, 6000))
   player.draw(tab, "Slope", at(1000, 1000), at(2000, 1000))
+  player.draw(tab, "Sand", at(1000, 2000), at(2000, 2000))
   player.draw(tab, "Hole", at(3000, 3000), at(3000, 3000))
-  for place in [at(7500, 6000), at(1500, 1000), at(3000, 3000)] {
+  for place in [at(7500, 6000), at(1500, 1000), at(1500, 2000), at(3000, 3000)] {
     expect look_at(tab, place) == :penciled
   }
+
+  (slope, sand) = (player.color_at(tab, at(1500, 1000)), player.color_at(tab, at(1500, 2000)))
+  expect slope.g > slope.r and sand.r > sand.g + 20
 
   expect look_at(tab, at(8415, 6100)) == :blank and strokes(tab) == "0"
 

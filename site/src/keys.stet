@@ -10,6 +10,7 @@ pub const listed: List<Command<Action>> = [
   Command { id: Action.pick_up(:putter), label: "Putt", keys: "p" },
   Command { id: Action.pick_up(:wall), label: "Guess at a wall", keys: "w" },
   Command { id: Action.pick_up(:slope), label: "Guess at a slope", keys: "s" },
+  Command { id: Action.pick_up(:sand), label: "Guess at sand", keys: "d" },
   Command { id: Action.pick_up(:hole), label: "Guess at the hole", keys: "h" },
   Command { id: Action.pick_up(:ruler), label: "Rule a line", keys: "r" },
   Command { id: Action.pick_up(:eraser), label: "Erase", keys: "e" },

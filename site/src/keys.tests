@@ -73,3 +73,10 @@ test "every tool works from start to finish with Shift held down" {
   for key in ["right", "space", "right", "right", "space"] { tab.press("shift+{key}") }
   expect tab.stored(:local, "rounds") != before
 }
+
+test "D picks up the Sand pencil" {
+  tab = player.begin()
+  for key in ["d", "right", "space", "right", "space"] { tab.press(key) }
+  expect tab.attribute("Sand", "aria-pressed") == "true"
+  expect player.saved_in(tab).marks.map(it => it.subject) == [:sand]
+}

@@ -22,6 +22,7 @@ view ToolIcon(tool: Tool) {
     :putter => <Icon name={icons.circle_dot}/>
     :wall => <Icon name={icons.pencil}/>
     :slope => <Icon name={icons.mountain}/>
+    :sand => <Icon name={icons.grip}/>
     :hole => <Icon name={icons.circle_x}/>
     :ruler => <Icon name={icons.ruler}/>
     :eraser => <Icon name={icons.eraser}/>

@@ -9,8 +9,10 @@ import ./drawing { Pen, line }
 
 const gray = "rgb(58 62 72 / 0.62)"
 const blue = "rgb(50 100 165 / 0.5)"
+const violet = "rgb(115 45 150 / 0.62)"
 const baked_gray = "#1b2030"
 const baked_blue = "#10286b"
+const baked_violet = "#200540"
 const glaze = "#f3f0ea"
 const green = "#1f9d6b"
 const red = "#d01f3c"
@@ -19,6 +21,7 @@ pub fn draw(pen: Pen, mark: Mark) {
   match mark.subject {
     :wall => scribble(pen, mark, 42.0, gray)
     :slope => scribble(pen, mark, 64.0, blue)
+    :sand => stipple(pen, mark, violet)
     :hole => draw_cross(pen, Vector.of(mark.start()), gray)
     :ruled_line => drawing.dashed(pen, 130.0, 70.0, () => {
       line(pen, mark.points.map(it => Vector.of(it)), 18.0, gray)
@@ -35,6 +38,7 @@ pub fn draw_baked(pen: Pen, part: Mark) {
       trace_line(pen, part, 48.0, baked_gray)
     }
     :slope => trace_line(pen, part, 24.0, baked_blue)
+    :sand => trace_line(pen, part, 24.0, baked_violet)
     :hole => {
       draw_cross(pen, Vector.of(part.start()), glaze, spread: 38.0)
       draw_cross(pen, Vector.of(part.start()), baked_gray, spread: 10.0)
@@ -59,7 +63,7 @@ fn line_or_dot(pen: Pen, points: [Point], width: F64, color: Str) {
 // Draws a mark in colors that show how close it was.
 pub fn draw_judged(pen: Pen, game: Play, mark: Mark) {
   match mark.subject {
-    :wall | :slope => draw_verdicts(pen, mark, judging.verdicts(game, mark))
+    :wall | :slope | :sand => draw_verdicts(pen, mark, judging.verdicts(game, mark))
     :ruled_line => draw(pen, mark)
     :hole => {
       draw(pen, mark)
@@ -104,6 +108,12 @@ fn scribble(pen: Pen, mark: Mark, width: F64, color: Str) {
     line_or_dot(pen, points, width, color)
     line(pen, points.map(it => shaken(it, width * 0.45)), width / 3.5, color)
   }
+}
+
+// Grains lie scattered along the line, so that it differs from a slope's by more than its color.
+fn stipple(pen: Pen, mark: Mark, color: Str) {
+  trace_line(pen, mark, 40.0, color)
+  for point in mark.points { drawing.dot(pen, shaken(point, 75.0), 17.0, color) }
 }
 
 fn shaken(point: Point, distance: F64) -> Vector {

@@ -12,7 +12,7 @@ pub fn is_baked(rolls: [Roll], hole: Point, mark: Mark, place: Point) -> Bool {
   if mark.strokes_seen >= rolls.size { return false }
   seen = rolls[..mark.strokes_seen]
   match mark.subject {
-    :wall | :slope => reaches(rolls, place) and not reaches(seen, place)
+    :wall | :slope | :sand => reaches(rolls, place) and not reaches(seen, place)
     :hole => reaches(rolls, hole, margin: hole_radius)
       and not reaches(seen, hole, margin: hole_radius)
       and not reaches(seen, place)

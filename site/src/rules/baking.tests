@@ -81,7 +81,7 @@ test "drawing, erasing, putting and reloading leave the marks that a plain model
       left = pencil.erased(game.marks, rubbed, rubbed, it => game.baked_part(it))
       game.set_marks(left)
     } else {
-      subject = Subject.all[rng.below(4)]
+      subject = Subject.all[rng.below(Subject.all.size)]
       mark = drawn(subject, from, to, game.strokes())
       game.set_marks(pencil.with_mark(game.marks, mark))
       if subject != :hole or not dots.any(it => it.subject == :hole and it.state == :set) {

@@ -27,7 +27,7 @@ pub fn report(game: Play) -> Report {
   }
 }
 
-// The verdict on each point of a guess at a wall or a slope.
+// The verdict on each point of a guess at a wall, a slope or sand.
 pub fn verdicts(game: Play, mark: Mark) -> List<Verdict> {
   mark.points.map(point => {
     if warmth.reaches(game.rolls[..mark.strokes_seen], point) { return Verdict.traced }
@@ -37,6 +37,7 @@ pub fn verdicts(game: Play, mark: Mark) -> List<Verdict> {
 
 fn lies_at(plan: Layout, subject: Subject, point: Point) -> Bool {
   if subject == :slope { return plan.slopes.any(it => it.area.covers(point)) }
+  if subject == :sand { return plan.sand.any(it => it.covers(point)) }
   plan.walls.any(it => not it.clears(point, wall_tolerance))
 }
 

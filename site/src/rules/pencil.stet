@@ -5,7 +5,7 @@ import ./vector { Vector }
 import ./wall { Wall }
 
 // A ruled line is for working things out, and isn't a guess.
-pub type Subject = wall | slope | hole | ruled_line
+pub type Subject = wall | slope | sand | hole | ruled_line
 
 // `strokes_seen` is how many putts had been played when it was drawn, and so what was showing.
 // `lifts` has the index of each point that follows a gap in the line.
@@ -69,7 +69,7 @@ pub fn Mark.drag_to(edit self, point: Point) {
   match @subject {
     :hole => @points = [point]
     :ruled_line => @points = [@start(), point]
-    :wall | :slope => while Vector.between(@end(), point).length() >= spacing {
+    :wall | :slope | :sand => while Vector.between(@end(), point).length() >= spacing {
       next = Vector.of(@end()) + Vector.between(@end(), point).with_length(spacing)
       @points.push(next.point())
     }
@@ -81,7 +81,7 @@ pub fn Mark.follow(edit self, from: Vector, to: Vector) {
   match @subject {
     :hole => if to.is_on_paper() { @drag_to(to.point()) }
     :ruled_line => if vector.over_paper(Vector.of(@start()), to) is some((_, end)) { @drag_to(end) }
-    :wall | :slope => {
+    :wall | :slope | :sand => {
       (start, end) = vector.over_paper(from, to) else return
       if not from.is_on_paper() {
         @lifts.push(@points.size)

@@ -51,7 +51,7 @@ test "the eraser takes what it crosses, even in one quick swipe" {
 }
 
 test "a line with no length isn't kept" {
-  subject = each(Subject.wall, Subject.slope, Subject.ruled_line)
+  subject = each(Subject.wall, Subject.slope, Subject.sand, Subject.ruled_line)
   expect with_mark([], drawn(subject, at(9, 9), at(9, 9))).is_empty()
 }
 
