@@ -1,15 +1,13 @@
 // How close the pencil guesses were. Tracing over what already showed isn't guessing, so it counts
 // neither for nor against the player.
 import ./layout { Layout, hole_radius }
-import ./paper { Point }
+import ./paper { Point, millimeter }
 import ./pencil { Mark, Subject }
 import ./play { Play }
 import ./vector { Vector }
 import ./warmth
 
-// The sheet stands for one of 300 by 200 millimeters.
-const units_a_millimeter = 40
-const wall_tolerance = 6 * units_a_millimeter
+const wall_tolerance = 6 * millimeter
 const bullseye_millimeters = 5
 const points_lost_a_millimeter = 2
 
@@ -58,7 +56,7 @@ pub fn judge_hole(game: Play) -> Finding {
   }
 
   distance = Vector.between(guess.start(), hole).length()
-  :missed_by((distance / F64(units_a_millimeter)).round().to_int_clamped())
+  :missed_by((distance / F64(millimeter)).round().to_int_clamped())
 }
 
 pub fn Finding.score(self) -> Percent? {

@@ -6,6 +6,9 @@ import json { Json }
 pub const width = 12_000
 pub const height = 8_000
 
+// The sheet stands for one of 300 by 200 millimeters.
+pub const millimeter = 40
+
 pub type Across = Int where 0 <= it <= width
 pub type Down = Int where 0 <= it <= height
 pub type Length = Int where 0 <= it <= width
