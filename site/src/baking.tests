@@ -7,16 +7,11 @@ with test_tabs
 
 const cross_stays = "That cross is set: a putt has shown the hole."
 
-// That wall is all right, and these putts never brown it.
+// That wall is all right and charts about 66 mm, and these putts never brown it.
 fn begin_with_a_good_wall() -> BrowserTab {
   tab = player.begin()
   drag(tab, "Wall", [mm(210, 140), mm(210, 190)])
   tab
-}
-
-fn expect_walls_about(tab: BrowserTab, percent: Int) {
-  shown = findings(tab)[0].strip_suffix("% right")?.to_int() else panic("walls have no score")
-  expect percent - 2 <= shown <= percent + 2
 }
 
 test "a wrong wall that a putt has browned can't be erased, even after a reload" {
@@ -32,7 +27,7 @@ test "a wrong wall that a putt has browned can't be erased, even after a reload"
   }
 
   play(tab, [tap, tap])
-  expect_walls_about(tab, 82)
+  expect findings(tab)[0] == "gained 7, lost 2"
 }
 
 test "a Sand line that a putt has browned is set too, before and after a reload" {
@@ -48,11 +43,14 @@ test "a Sand line that a putt has browned is set too, before and after a reload"
     expect player.saved_in(tab).marks.map(it => it.subject) == [:wall, :sand]
     tab.reload()
   }
+
+  play(tab, [tap, tap])
+  expect findings(tab) == ["gained 10, lost 0", "no guess", "gained 0, lost 2", "no guess", "8"]
 }
 
 test "the eraser takes both loose ends of a line, and Undo brings them back" {
   set_time_limit(120s)
-  (is_undone, percent) = each((false, 79), (true, 47))
+  (is_undone, loss) = each((false, 2), (true, 5))
   tab = begin_with_a_good_wall()
   drag(tab, "Wall", [mm(240, 150), mm(295, 150)])
   play(tab, [opening])
@@ -65,7 +63,7 @@ test "the eraser takes both loose ends of a line, and Undo brings them back" {
   }
 
   play(tab, [tap, tap])
-  expect_walls_about(tab, percent)
+  expect findings(tab)[0] == "gained 7, lost {loss}"
 }
 
 test "a line that no putt has browned can still be erased" {
@@ -76,7 +74,7 @@ test "a line that no putt has browned can still be erased" {
   drag(tab, "Erase", [mm(50, 170)])
   expect player.advice(tab) == "Rub over a mark to take it away."
   play(tab, [tap, tap])
-  expect findings(tab)[0] == "100% right"
+  expect findings(tab)[0] == "gained 7, lost 0"
 }
 
 test "once the hole has shown, the cross can't be undone, erased or moved" {
@@ -95,8 +93,8 @@ test "once the hole has shown, the cross can't be undone, erased or moved" {
   for key in ["left", "space"] { tab.press(key) }
   expect player.advice(tab) == cross_stays
   play(tab, [tap])
-  expect findings(tab)[2] == "30 mm off"
-  expect tab.texts(css(".scorecard tbody tr"))[0] == "A Short Note 5 3 50%"
+  expect findings(tab)[3] == "30 mm off, gained 5"
+  expect tab.texts(css(".scorecard tbody tr"))[0] == "A Short Note 5 3 5"
 }
 
 test "a cross that the ball has rolled over can be moved until the hole shows" {
@@ -106,7 +104,7 @@ test "a cross that the ball has rolled over can be moved until the hole shows" {
   play(tab, [opening])
   drag(tab, "Hole", [mm(123, 124)])
   play(tab, [tap, tap])
-  expect findings(tab)[2] == "0 mm off"
+  expect findings(tab)[3] == "0 mm off, gained 10"
 }
 
 test "Undo can't bring back a line that was erased before the last putt" {
@@ -130,7 +128,7 @@ test "a putt in one tab sets the guess that another is erasing, and clears its U
   expect second.is_disabled("Undo")
   drag(second, "Erase", [mm(265, 140)])
   play(second, [tap, tap])
-  expect_walls_about(first, 82)
+  expect findings(first)[0] == "gained 7, lost 2"
 }
 
 test "a round that was saved before guesses could be set has the rule applied to its marks" {
@@ -150,7 +148,7 @@ test "a round that was saved before guesses could be set has the rule applied to
   tab.set_frame_rate(4)
   drag(tab, "Erase", [mm(265, 140), mm(123, 154)])
   play(tab, [tap])
-  expect findings(tab) == ["0% right", "no guess", "30 mm off"]
+  expect findings(tab) == ["gained 0, lost 1", "no guess", "no guess", "30 mm off, gained 5", "4"]
 }
 
 // The opening browns all three lines, and only the first lies on a slope.

@@ -20,7 +20,7 @@ test "a wall that's followed off the paper and back draws nothing along the edge
   expect saved_in(tab).marks.is_empty()
   drag(tab, "Wall", path)
   player.play(tab, [player.opening, player.tap, player.tap])
-  expect player.findings(tab)[0] == "100% right"
+  expect player.findings(tab)[0] == "gained 7, lost 0"
 }
 
 test "a ruled line keeps its direction, and ends at the edge" {

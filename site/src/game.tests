@@ -30,12 +30,12 @@ test "a mark, an Undo, a holed sheet and the next sheet are each saved" {
   tab.reload()
   player.hole_out(tab, player.first_course)
   tab.reload()
-  expect tab.texts(css("#findings dd")) == ["no guess", "no guess", "25 mm off"]
+  expect tab.texts(css("#findings dd")) == ["no guess", "no guess", "no guess", "25 mm off, gained 6", "6"]
   expect look_at(tab, at(30, 30)) == :browned
   tab.click("Next sheet")
   tab.visit("/")
   expect tab.address() == "/?round=1" and tab.texts(css(".tally dd"))[0] == "2 of 6"
-  expect tab.texts(css(".scorecard tbody tr"))[0] == "A Short Note 5 2 60%"
+  expect tab.texts(css(".scorecard tbody tr"))[0] == "A Short Note 5 2 6"
 }
 
 test "a new round stops a rolling ball, and Back returns to the old one" {

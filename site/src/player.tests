@@ -141,7 +141,10 @@ pub fn saved_in(tab: BrowserTab) -> SavedRound {
   json.decode<Shelf>(tab.stored(:local, "rounds") else panic("nothing is saved")).rounds[0]
 }
 
+// Walls, slopes, sand, the hole and the Chart.
 pub fn findings(tab: BrowserTab) -> List<Text> { tab.texts(css("#findings dd")) }
+
+pub fn card(tab: BrowserTab) -> List<Text> { tab.texts(css(".scorecard tbody tr")) }
 
 pub fn strokes(tab: BrowserTab) -> Text { tab.texts(css("#strokes")).join("") }
 pub fn advice(tab: BrowserTab) -> Text { tab.texts(css("#advice")).join("") }

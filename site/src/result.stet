@@ -37,8 +37,8 @@ fn describe(finding: Finding) -> Text {
   match finding {
     :not_guessed => "no guess"
     :only_traced => "already showing"
-    :share_right(percent) => "{percent}% right"
-    :missed_by(millimeters) => "{millimeters} mm off"
+    :measured(gain, loss) => "gained {gain}, lost {loss}"
+    :missed_by(millimeters) => "{millimeters} mm off, gained {finding.points()}"
   }
 }
 
@@ -50,9 +50,11 @@ pub view Guesses(hole: Play) {
     <dl id="findings">
       <div><dt>"Walls"</dt><dd>{describe(@report.walls)}</dd></div>
       <div><dt>"Slopes"</dt><dd>{describe(@report.slopes)}</dd></div>
+      <div><dt>"Sand"</dt><dd>{describe(@report.sand)}</dd></div>
       <div><dt>"The hole"</dt><dd>{describe(@report.hole)}</dd></div>
+      <div class="sum"><dt>"Chart"</dt><dd>"{@report.chart()}"</dd></div>
     </dl>
-    if @report.score() is none {
+    if not @report.has_guess() {
       <p>"Next time, pencil a guess onto the blank paper between putts. It costs no strokes."</p>
     } else {
       <p>

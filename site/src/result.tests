@@ -19,7 +19,7 @@ test "when the ball drops the whole sheet warms, and the ink is where the course
   player.hole_out(tab, first_course)
   plan = first_course.plan
   expect player.advice(tab) == "An albatross, in 2 strokes."
-  expect tab.texts(css("#findings dd")) == ["no guess", "no guess", "no guess"]
+  expect tab.texts(css("#findings dd")) == ["no guess", "no guess", "no guess", "no guess", "0"]
   for corner in [at(30, 30), at(11_970, 30), at(30, 7970), at(11_970, 7970)] {
     expect look_at(tab, corner) == :browned
   }
@@ -45,7 +45,8 @@ test "the guesses are judged in words and on the sheet" with test_tabs {
   player.draw(tab, "Slope", at(1300, 1000), at(2200, 1000))
   player.draw(tab, "Hole", at(5507, 5755), at(5507, 5755))
   player.hole_out(tab, first_course)
-  expect tab.texts(css("#findings dd")) == ["25% right", "100% right", "25 mm off"]
+  expect tab.texts(css("#findings dd"))
+    == ["gained 3, lost 4", "gained 3, lost 0", "no guess", "25 mm off, gained 6", "8"]
   (right, wrong) = (player.color_at(tab, at(8420, 6300)), player.color_at(tab, at(5500, 6500)))
   expect right.g > right.r + 40 and wrong.r > wrong.g + 100
 }
@@ -57,7 +58,8 @@ test "a line that's drawn along the ball's track earns nothing" with test_tabs {
   player.draw(tab, "Wall", at(10_940, 6600), at(10_780, 6100))
   tab.click("Putt")
   player.putt(tab, shots[1])
-  expect tab.texts(css("#findings dd")) == ["already showing", "no guess", "no guess"]
+  expect tab.texts(css("#findings dd"))
+    == ["already showing", "no guess", "no guess", "no guess", "0"]
 }
 
 test "hills are pale, hollows are dark, and sand is where it slows the ball" with test_tabs {
@@ -104,7 +106,8 @@ test "a line on the edge of the pool round a stopped ball earns nothing" with te
   for left in [460, 480] { expect look_at(tab, at(11_100 - left, 4888)) == :browned }
   player.draw(tab, "Wall", at(10_620, 4888), at(10_640, 4960))
   player.hole_out(tab, first_course, after: [opening])
-  expect tab.texts(css("#findings dd")) == ["already showing", "no guess", "no guess"]
+  expect tab.texts(css("#findings dd"))
+    == ["already showing", "no guess", "no guess", "no guess", "0"]
 }
 
 test "a cross on browned paper isn't scored, though the hole hasn't shown" with test_tabs {
@@ -114,6 +117,7 @@ test "a cross on browned paper isn't scored, though the hole hasn't shown" with 
   expect look_at(tab, at(10_200, 7250)) == :browned
   player.draw(tab, "Hole", at(10_200, 7250), at(10_200, 7250))
   player.hole_out(tab, first_course, after: [opening])
-  expect tab.texts(css("#findings dd")) == ["no guess", "no guess", "already showing"]
-  expect tab.texts(css(".scorecard tbody tr"))[0] == "A Short Note 5 3 –"
+  expect tab.texts(css("#findings dd"))
+    == ["no guess", "no guess", "no guess", "already showing", "0"]
+  expect tab.texts(css(".scorecard tbody tr"))[0] == "A Short Note 5 3 0"
 }

@@ -1,14 +1,22 @@
 import fields
 import extra/data_table { column }
 import ./rules/designer { Sheet }
-import ./rules/round { Score }
+import ./rules/round { Score, Total }
 
-data Line { sheet: Text, par: Text = "", strokes: Text = "", pencil: Text = "" }
+data Line { sheet: Text, par: Text = "", strokes: Text = "", chart: Text = "" }
 Line is fields.Fields
 
 fn line(sheet: Str, score: Score) -> Line {
-  pencil = if score.pencil is some(percent) { "{percent}%" } else { "–" }
-  Line { sheet, par: "{score.par}", strokes: "{score.strokes}", pencil }
+  Line { sheet, par: "{score.par}", strokes: "{score.strokes}", chart: chart_text(score) }
+}
+
+fn chart_text(score: Score) -> Text {
+  if score.chart is some(points) { return "{points}" }
+  if score.pencil is some(percent) { "{percent}%" } else { "–" }
+}
+
+fn total_line(total: Total) -> Line {
+  Line { sheet: "Total", par: "{total.par}", strokes: "{total.strokes}", chart: "{total.chart}" }
 }
 
 fn lines(scores: [Score], current: Sheet, par: Int) -> List<Line> {
@@ -17,7 +25,7 @@ fn lines(scores: [Score], current: Sheet, par: Int) -> List<Line> {
     Line { sheet: sheet.title, par: if sheet == current { "{par}" } else { "" } }
   })
 
-  if scores.is_empty() { sheets } else { sheets + [line("Total", round.total(scores))] }
+  if scores.is_empty() { sheets } else { sheets + [total_line(round.total(scores))] }
 }
 
 // `par` is that of the current sheet.
@@ -26,7 +34,7 @@ pub view Scorecard(scores: List<Score>, current: Sheet, par: Int) {
     column("sheet", "Sheet", sortable: false),
     column("par", "Par", sortable: false, numeric: true),
     column("strokes", "Strokes", sortable: false, numeric: true),
-    column("pencil", "Pencil", sortable: false, numeric: true),
+    column("chart", "Chart", sortable: false, numeric: true),
   ]
   live table = data_table.table(lines(scores, current, par), it => it.sheet, @columns)
 

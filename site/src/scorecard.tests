@@ -12,8 +12,8 @@ test "the next sheet is blank again, and the last one is on the card" {
   player.hole_out(tab, player.first_course)
   tab.click("Next sheet")
   rows = tab.texts(css(".scorecard tbody tr"))
-  expect rows[..3] == ["A Short Note 5 2 60%", "The Postcard 5", "The Love Letter"]
-  expect rows[6] == "Total 5 2 60%"
+  expect rows[..3] == ["A Short Note 5 2 6", "The Postcard 5", "The Love Letter"]
+  expect rows[6] == "Total 5 2 6"
   expect tab.texts(css(".tally dd")) == ["2 of 6", "5", "0"]
   expect tab.is_disabled("Undo")
   for place in [
@@ -33,7 +33,7 @@ test "the card doesn't give away that a rolling ball will drop" {
   tab.pointer_up()
   expect tab.texts(css(".scorecard tbody tr"))[0] == "A Short Note 5"
   player.wait_for_ball(tab)
-  expect tab.texts(css(".scorecard tbody tr"))[0] == "A Short Note 5 2 –"
+  expect tab.texts(css(".scorecard tbody tr"))[0] == "A Short Note 5 2 0"
 }
 
 test "a whole round adds up, and leads to a new one" {
@@ -43,20 +43,20 @@ test "a whole round adds up, and leads to a new one" {
     if sheet != :note { tab.click("Next sheet") }
     if sheet == :love_letter {
       rows = tab.texts(css(".scorecard tbody tr"))
-      expect rows[2] == "The Love Letter 8" and rows[6] == "Total 10 4 –"
+      expect rows[2] == "The Love Letter 8" and rows[6] == "Total 10 4 0"
     }
 
     player.hole_out(tab, designer.design(1, sheet))
   }
 
   expect tab.texts(css(".scorecard tbody tr")) == [
-    "A Short Note 5 2 –",
-    "The Postcard 5 2 –",
-    "The Love Letter 8 4 –",
-    "The Dispatch 6 2 –",
-    "The Cipher 5 1 –",
-    "The Last Will 6 3 –",
-    "Total 35 14 –",
+    "A Short Note 5 2 0",
+    "The Postcard 5 2 0",
+    "The Love Letter 8 4 0",
+    "The Dispatch 6 2 0",
+    "The Cipher 5 1 0",
+    "The Last Will 6 3 0",
+    "Total 35 14 0",
   ]
   expect player.advice(tab) == "The round is yours in 14 strokes, 21 under par."
   tab.click("Play another round")

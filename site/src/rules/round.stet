@@ -1,14 +1,20 @@
 // A round of six sheets, and its scores.
 import json { Json }
 import ./designer { RoundNumber, Sheet, design }
-import ./judging { Percent }
+import ./judging
 import ./pencil { Mark }
 import ./play { Play }
 import ./rolling { Shot }
 
 pub const sheet_count = Sheet.all.size
 
-pub data Score { par: Size, strokes: Size, pencil: Percent? }
+pub type Percent = Int where 0 <= it <= 100
+
+// A sheet that was left behind before there was a Chart has none. It has the percentage of its
+// day in `pencil`, if anything was guessed.
+pub data Score { par: Size, strokes: Size, chart: Size? = none, pencil: Percent? = none }
+
+pub data Total { par: Int, strokes: Int, chart: Int }
 
 // A course and its tracks aren't saved, since the number and the shots give them again.
 pub data SavedRound {
@@ -118,8 +124,8 @@ pub fn pencil_never_affects_the_ball(before: Round, marks: [Mark], shot: Shot) -
 // The scores of all the sheets that have been holed.
 pub fn Round.scores(self) -> List<Score> {
   if not @hole.is_holed() { return @earlier }
-  guesses = judging.report(@hole).score()
-  @earlier + [Score { par: @hole.course.par(), strokes: @hole.strokes(), pencil: guesses }]
+  chart = judging.report(@hole).chart()
+  @earlier + [Score { par: @hole.course.par(), strokes: @hole.strokes(), chart }]
 }
 
 // This does nothing before the ball has dropped, or after the last sheet.
@@ -140,11 +146,10 @@ pub fn Round.next_sheet(edit self) {
   @earlier = scores
 }
 
-// Its pencil score is the mean over the sheets that have one.
-pub fn total(scores: [Score]) -> Score {
-  Score {
+pub fn total(scores: [Score]) -> Total {
+  Total {
     par: scores.sum(it => it.par),
     strokes: scores.sum(it => it.strokes),
-    pencil: judging.mean(scores.filter_map(it => it.pencil)),
+    chart: scores.sum(it => it.chart else 0),
   }
 }

@@ -17,14 +17,15 @@ test "a sheet can't be skipped, and the round ends after the sixth" {
   expect round.scores().map(it => it.strokes) == taken
 }
 
-test "a sheet with no guesses is left out of the mean" {
+test "a sheet from before the Chart adds nothing to its total" {
   scores = [
     Score { par: 5, strokes: 7, pencil: 90 },
-    Score { par: 6, strokes: 3, pencil: none },
-    Score { par: 5, strokes: 9, pencil: 0 },
+    Score { par: 6, strokes: 3 },
+    Score { par: 5, strokes: 9, chart: 29 },
+    Score { par: 5, strokes: 4, chart: 14 },
   ]
-  expect total(scores) == Score { par: 16, strokes: 19, pencil: 45 }
-  expect total([]) == Score { par: 0, strokes: 0, pencil: none }
+  expect total(scores) == Total { par: 21, strokes: 23, chart: 43 }
+  expect total([]) == Total { par: 0, strokes: 0, chart: 0 }
 }
 
 test "a saved round comes back exactly" (number: RoundNumber, shots: [Shot; 3]) {

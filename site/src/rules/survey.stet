@@ -52,6 +52,17 @@ pub fn count_reached(patches: [Patch], stretches: [Stretch]) -> Int {
   })
 }
 
+// The date of the earliest stretch that reaches a spot.
+pub fn first_reached(stretches: [Stretch], spot: Vector) -> Size? {
+  var first: Size? = none
+  for stretch in stretches {
+    if first is some(date) and date <= stretch.strokes_seen { continue }
+    if stretch.reaches(spot) { first = stretch.strokes_seen }
+  }
+
+  first
+}
+
 pub fn whole_sheet() -> List<Patch> { patch_corners().map(square_patch) }
 
 // The ground that any of the discs covers.
