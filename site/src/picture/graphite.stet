@@ -1,6 +1,6 @@
 // The player's pencil marks.
 import browser
-import ../rules/judging { Verdict }
+import ../rules/judging
 import ../rules/paper { Point }
 import ../rules/pencil { Mark }
 import ../rules/play { Play }
@@ -63,7 +63,7 @@ fn line_or_dot(pen: Pen, points: [Point], width: F64, color: Str) {
 // Draws a mark in colors that show how close it was.
 pub fn draw_judged(pen: Pen, game: Play, mark: Mark) {
   match mark.subject {
-    :wall | :slope | :sand => draw_verdicts(pen, mark, judging.verdicts(game, mark))
+    :wall | :slope | :sand => draw_verdicts(pen, game, mark)
     :ruled_line => draw(pen, mark)
     :hole => {
       draw(pen, mark)
@@ -74,14 +74,19 @@ pub fn draw_judged(pen: Pen, game: Play, mark: Mark) {
   }
 }
 
-fn draw_verdicts(pen: Pen, mark: Mark, verdicts: [Verdict]) {
-  for i, verdict in verdicts {
-    (from, to) = mark.piece(i)
-    match verdict {
-      :right => line_or_dot(pen, [from, to], 64.0, green)
-      :wrong => drawing.dot(pen, Vector.of(to), 23.0, red)
-      :traced => line_or_dot(pen, [from, to], 30.0, "#85817c")
-    }
+// Whatever counts is green or red, however short it is.
+fn draw_verdicts(pen: Pen, game: Play, mark: Mark) {
+  if mark.part(it => judging.is_traced(game, mark, it)) is some(traced) {
+    trace_line(pen, traced, 30.0, "#85817c")
+  }
+
+  for right in judging.stretches(game, mark, :right) {
+    (from, to) = right.ends()
+    line_or_dot(pen, [from, to], 64.0, green)
+  }
+
+  for wrong in judging.stretches(game, mark, :wrong) {
+    drawing.dot(pen, Vector.of(wrong.ends().1), 23.0, red)
   }
 }
 

@@ -6,6 +6,7 @@ import ./pencil { Mark, Subject }
 import ./play { Play }
 import ./survey { Patch, Stretch }
 import ./vector { Vector }
+import ./wall { Wall }
 import ./warmth
 
 const tolerance = 6 * millimeter
@@ -14,10 +15,10 @@ const ground_spots_a_point = 200 * survey.spots_a_square_millimeter
 const bullseye_millimeters = 5
 const percent_lost_a_millimeter = 2
 
-// A piece of line whose ends are judged differently is judged at this many steps along it.
+// The piece of line between two points is judged in this many steps.
 const steps_a_piece = 30
 
-pub type Verdict = right | wrong | traced
+pub type Verdict = right | wrong
 
 pub type Finding =
   | not_guessed
@@ -36,41 +37,53 @@ pub fn report(game: Play) -> Report {
   }
 }
 
-// The verdict on each point of a guess at a wall, a slope or sand.
-pub fn verdicts(game: Play, mark: Mark) -> List<Verdict> {
-  mark.points.map(it => verdict_at(game, mark, it))
+pub fn is_traced(game: Play, mark: Mark, place: Point) -> Bool {
+  warmth.reaches(game.rolls[..mark.strokes_seen], place)
 }
 
-fn verdict_at(game: Play, mark: Mark, place: Point) -> Verdict {
-  if warmth.reaches(game.rolls[..mark.strokes_seen], place) { return :traced }
-  if lies_near(game.course.plan, mark.subject, place) { :right } else { :wrong }
+// The stretches of a guess at a wall, a slope or sand that have this verdict.
+pub fn stretches(game: Play, mark: Mark, verdict: Verdict) -> List<Stretch> {
+  inked = shapes(game.course.plan, mark.subject)
+  indexes = List.filled_by(mark.points.size, i => i)
+  indexes.filter_map(i => stretch_of(game, mark, i, inked, verdict))
 }
 
-fn lies_near(plan: Layout, subject: Subject, place: Point) -> Bool {
-  if subject == :wall { return plan.walls.any(it => not it.clears(place, tolerance)) }
-  ground(plan, subject).any(it => place.is_within(it.radius + tolerance, it.center))
+fn all_stretches(game: Play, subject: Subject, verdict: Verdict) -> List<Stretch> {
+  game.marks.filter(it => it.subject == subject).flat_map(it => stretches(game, it, verdict))
+}
+
+// The heat sets a line by its points. So a piece is a guess only if one of its ends was on blank
+// paper, or it could never be set.
+fn stretch_of(game: Play, mark: Mark, index: Size, inked: [Wall], verdict: Verdict) -> Stretch? {
+  (from, to) = mark.piece(index)
+  (starts_traced, ends_traced) = (is_traced(game, mark, from), is_traced(game, mark, to))
+  if starts_traced and ends_traced { return none }
+  places = steps_judged(inked, from, to, verdict).filter(it => {
+    not ((starts_traced or ends_traced) and is_traced(game, mark, it))
+  })
+
+  if places.is_empty() { return none }
+  only_at = if places.size > steps_a_piece { none } else { some(places) }
+  Stretch { from, to, strokes_seen: mark.strokes_seen, only_at }
+}
+
+// The steps along a piece that would have this verdict on blank paper.
+fn steps_judged(inked: [Wall], from: Point, to: Point, verdict: Verdict) -> List<Point> {
+  // Most ink is too far off to be worth trying at every step.
+  furthest = tolerance + Vector.between(from, to).length().to_int_clamped() + 2
+  near = inked.filter(it => furthest > paper.width or not it.clears(from, furthest))
+  steps(from, to)
+    .filter(place => near.any(it => not it.clears(place, tolerance)) == (verdict == :right))
+}
+
+// A disc has the shape of a post.
+fn shapes(plan: Layout, subject: Subject) -> List<Wall> {
+  if subject == :wall { return plan.walls }
+  ground(plan, subject).map(it => Wall { from: it.center, to: it.center, radius: it.radius })
 }
 
 fn ground(plan: Layout, subject: Subject) -> List<Disc> {
   if subject == :slope { plan.slopes.map(it => it.area) } else { plan.sand }
-}
-
-// All the stretches of one kind of line that have this verdict.
-fn stretches(game: Play, subject: Subject, wanted: Verdict) -> List<Stretch> {
-  game.marks.filter(it => it.subject == subject).flat_map(mark => {
-    List.filled_by(mark.points.size, i => i).filter_map(i => stretch_at(game, mark, i, wanted))
-  })
-}
-
-// As much of one piece as has this verdict. One of its ends must have it, so nothing counts that
-// the finished sheet doesn't show in green or red.
-fn stretch_at(game: Play, mark: Mark, index: Size, wanted: Verdict) -> Stretch? {
-  (from, to) = mark.piece(index)
-  (starts, ends) = (verdict_at(game, mark, from) == wanted, verdict_at(game, mark, to) == wanted)
-  if not starts and not ends { return none }
-  whole = Stretch { from, to, strokes_seen: mark.strokes_seen }
-  if starts and ends { return whole }
-  Stretch { ..whole, only_at: steps(from, to).filter(it => verdict_at(game, mark, it) == wanted) }
 }
 
 fn steps(from: Point, to: Point) -> List<Point> {
@@ -81,7 +94,7 @@ fn steps(from: Point, to: Point) -> List<Point> {
 
 // The spots of one kind of ink that were still blank when a right guess reached them.
 pub fn charted(game: Play, subject: Subject) -> List<Vector> {
-  right = stretches(game, subject, :right)
+  right = all_stretches(game, subject, :right)
   ink(game.course.plan, subject).flat_map(patch => {
     near = right.filter(it => it.is_near(patch))
     patch.spots.filter(spot => {
@@ -99,7 +112,7 @@ fn ink(plan: Layout, subject: Subject) -> List<Patch> {
 fn judge_lines(game: Play, subject: Subject) -> Finding {
   lines = game.marks.filter(it => it.subject == subject)
   if lines.is_empty() { return :not_guessed }
-  if lines.all(mark => verdicts(game, mark).all(it => it == :traced)) { return :only_traced }
+  if lines.all(mark => mark.points.all(it => is_traced(game, mark, it))) { return :only_traced }
   :measured(gain(game, subject), loss(game, subject))
 }
 
@@ -109,7 +122,7 @@ fn gain(game: Play, subject: Subject) -> Int {
 }
 
 fn loss(game: Play, subject: Subject) -> Int {
-  spoiled = survey.count_reached(survey.whole_sheet(), stretches(game, subject, :wrong))
+  spoiled = survey.count_reached(survey.whole_sheet(), all_stretches(game, subject, :wrong))
   nearest_point(spoiled, ground_spots_a_point)
 }
 

@@ -33,9 +33,22 @@ test "a wall is right within 6 mm of its face" {
 }
 
 test "slopes and sand are right within 6 mm of their own rims" {
-  (subject, inside) = each((Subject.slope, at(9000, 4760)), (Subject.sand, at(3000, 6360)))
-  line = Mark { subject, points: [inside, at(inside.x, inside.y - 1)], strokes_seen: 0 }
-  expect verdicts(played([line]), line) == [:right, :wrong]
+  (subject, edge) = each((Subject.slope, at(9000, 4760)), (Subject.sand, at(3000, 6360)))
+  (inward, lost) = each((1, 0), (-1, 1))
+  place = at(edge.x, edge.y + inward)
+  found = judged([drawn(subject, place, place)])
+  expect (if subject == :slope { found.slopes } else { found.sand }) == :measured(0, lost)
+}
+
+// The line starts 5.5 mm from the hill, and its next point is on browned paper.
+test "a wrong stretch counts though it's shorter than the step between two points" {
+  shots = [Shot { bearing: 0, power: 40 }]
+  track = Play.replay(Course.of(lawn()) else panic("it was rejected"), [], shots).rolls
+  rim = 4000 + List.filled_by(1000, i => i).count(it => warmth.reaches(track, at(3000, 4000 + it)))
+  hill = Slope { area: Disc { center: at(3000, rim + 1060), radius: 800 }, relief: :hill }
+  course = Course.of(Layout { ..lawn(), slopes: [hill] }) else panic("it was rejected")
+  line = drawn(:slope, at(3000, rim + 40), at(3000, rim - 20), strokes_seen: 1)
+  expect report(Play.replay(course, [line], shots)).slopes == :measured(0, 1)
 }
 
 // The line on the wall reaches 13.5 mm and 8 more. The one on the hill spoils 43.5 by 16 mm and two

@@ -27,6 +27,10 @@ pub data Patch { center: Vector, spots: List<Vector> }
 // counts, `only_at` has places all along that part.
 pub data Stretch { from: Point, to: Point, strokes_seen: Size, only_at: List<Point>? = none }
 
+pub fn Stretch.ends(self) -> (Point, Point) {
+  if @only_at is some(places) { (places[0], places[places.size - 1]) } else { (@from, @to) }
+}
+
 pub fn Stretch.is_near(self, patch: Patch) -> Bool {
   passes_within(@from, @to, reach + patch_radius, patch.center)
 }
