@@ -30,11 +30,8 @@ live advice: Text = match game.phase {
   :at_rest => hand.tool.advice
   :rolling(_) => "The paper browns where the ball goes…"
   :warming(_) => "It’s in! The whole sheet warms…"
-  :revealed if game.current.is_on_last_sheet() => {
-    total = round.total(game.scores)
-    result.round_headline(total.strokes, total.par)
-  }
-  :revealed => result.headline(game.hole.strokes(), game.hole.course.par())
+  :revealed if game.current.is_on_last_sheet() => result.round_headline(round.total(game.scores))
+  :revealed => result.headline(game.scores[game.current.earlier.size])
 }
 
 view Page() {

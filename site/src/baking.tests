@@ -94,7 +94,7 @@ test "once the hole has shown, the cross can't be undone, erased or moved" {
   expect player.advice(tab) == cross_stays
   play(tab, [tap])
   expect findings(tab)[3] == "30 mm off, gained 5"
-  expect tab.texts(css(".scorecard tbody tr"))[0] == "A Short Note 5 3 5"
+  expect tab.texts(css(".scorecard tbody tr"))[0] == "A Short Note 5 3 5 3"
 }
 
 test "a cross that the ball has rolled over can be moved until the hole shows" {

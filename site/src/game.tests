@@ -35,7 +35,7 @@ test "a mark, an Undo, a holed sheet and the next sheet are each saved" {
   tab.click("Next sheet")
   tab.visit("/")
   expect tab.address() == "/?round=1" and tab.texts(css(".tally dd"))[0] == "2 of 6"
-  expect tab.texts(css(".scorecard tbody tr"))[0] == "A Short Note 5 2 6"
+  expect tab.texts(css(".scorecard tbody tr"))[0] == "A Short Note 5 2 6 2"
 }
 
 test "a new round stops a rolling ball, and Back returns to the old one" {

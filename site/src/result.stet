@@ -1,6 +1,7 @@
 // What's said about a hole once its ball has dropped.
 import ./rules/judging { Finding }
 import ./rules/play { Play }
+import ./rules/round { Score, Total }
 
 table name_of_score(over_par: Int) -> Str {
   -3   => "An albatross"
@@ -13,24 +14,21 @@ table name_of_score(over_par: Int) -> Str {
   else => "Holed"
 }
 
-pub fn headline(strokes: Int, par: Int) -> Text {
-  if strokes == 1 {
-    "A hole in one!"
-  } else {
-    "{name_of_score(strokes - par)}, in {strokes} strokes."
-  }
+pub fn headline(score: Score) -> Text {
+  if score.strokes == 1 { return "A hole in one!" }
+  played = "{name_of_score(score.strokes - score.par)}, in {score.strokes} strokes."
+  if score.earned() == 0 { return played }
+  "{played} Your chart earned {score.earned().with_noun("stroke", "strokes")} back, for a net of {score.net()}."
 }
 
-pub fn round_headline(strokes: Int, par: Int) -> Text {
-  standing = if strokes == par {
-    "level with"
-  } else if strokes < par {
-    "{par - strokes} under"
-  } else {
-    "{strokes - par} over"
-  }
+pub fn round_headline(total: Total) -> Text {
+  played = "The round is yours in {total.strokes} strokes, {standing(total.strokes, total.par)}."
+  "{played} Your net is {total.net}, {standing(total.net, total.par)}."
+}
 
-  "The round is yours in {strokes} strokes, {standing} par."
+fn standing(strokes: Int, par: Int) -> Text {
+  if strokes == par { return "level with par" }
+  if strokes < par { "{par - strokes} under par" } else { "{strokes - par} over par" }
 }
 
 fn describe(finding: Finding) -> Text {

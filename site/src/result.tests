@@ -6,12 +6,19 @@ import ./rules/rolling { Shot }
 import ./rules/samples { at }
 import ./rules/vector { Vector }
 
-expect headline(1, 5) == "A hole in one!"
-expect headline(4, 5) == "A birdie, in 4 strokes."
-expect headline(6, 5) == "A bogey, in 6 strokes."
-expect headline(12, 5) == "Holed, in 12 strokes."
-expect round_headline(35, 35) == "The round is yours in 35 strokes, level with par."
-expect round_headline(38, 35) == "The round is yours in 38 strokes, 3 over par."
+fn par_five(strokes: Size, chart: Size) -> Text { headline(Score { par: 5, strokes, chart }) }
+
+expect par_five(1, 50) == "A hole in one!"
+expect par_five(4, 14) == "A birdie, in 4 strokes."
+expect par_five(6, 0) == "A bogey, in 6 strokes."
+expect par_five(12, 0) == "Holed, in 12 strokes."
+expect par_five(6, 99) == "A bogey, in 6 strokes. Your chart earned 3 strokes back, for a net of 3."
+
+expect round_headline(Total { par: 35, strokes: 35, chart: 40, net: 33 })
+  == "The round is yours in 35 strokes, level with par. Your net is 33, 2 under par."
+
+expect round_headline(Total { par: 35, strokes: 38, chart: 60, net: 35 })
+  == "The round is yours in 38 strokes, 3 over par. Your net is 35, level with par."
 
 test "when the ball drops the whole sheet warms, and the ink is where the course has it"
     with test_tabs {
@@ -119,5 +126,5 @@ test "a cross on browned paper isn't scored, though the hole hasn't shown" with 
   player.hole_out(tab, first_course, after: [opening])
   expect tab.texts(css("#findings dd"))
     == ["no guess", "no guess", "no guess", "already showing", "0"]
-  expect tab.texts(css(".scorecard tbody tr"))[0] == "A Short Note 5 3 0"
+  expect tab.texts(css(".scorecard tbody tr"))[0] == "A Short Note 5 3 0 3"
 }

@@ -3,11 +3,17 @@ import extra/data_table { column }
 import ./rules/designer { Sheet }
 import ./rules/round { Score, Total }
 
-data Line { sheet: Text, par: Text = "", strokes: Text = "", chart: Text = "" }
+data Line { sheet: Text, par: Text = "", strokes: Text = "", chart: Text = "", net: Text = "" }
 Line is fields.Fields
 
 fn line(sheet: Str, score: Score) -> Line {
-  Line { sheet, par: "{score.par}", strokes: "{score.strokes}", chart: chart_text(score) }
+  Line {
+    sheet,
+    par: "{score.par}",
+    strokes: "{score.strokes}",
+    chart: chart_text(score),
+    net: "{score.net()}",
+  }
 }
 
 fn chart_text(score: Score) -> Text {
@@ -16,7 +22,13 @@ fn chart_text(score: Score) -> Text {
 }
 
 fn total_line(total: Total) -> Line {
-  Line { sheet: "Total", par: "{total.par}", strokes: "{total.strokes}", chart: "{total.chart}" }
+  Line {
+    sheet: "Total",
+    par: "{total.par}",
+    strokes: "{total.strokes}",
+    chart: "{total.chart}",
+    net: "{total.net}",
+  }
 }
 
 fn lines(scores: [Score], current: Sheet, par: Int) -> List<Line> {
@@ -35,6 +47,7 @@ pub view Scorecard(scores: List<Score>, current: Sheet, par: Int) {
     column("par", "Par", sortable: false, numeric: true),
     column("strokes", "Strokes", sortable: false, numeric: true),
     column("chart", "Chart", sortable: false, numeric: true),
+    column("net", "Net", sortable: false, numeric: true),
   ]
   live table = data_table.table(lines(scores, current, par), it => it.sheet, @columns)
 

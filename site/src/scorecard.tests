@@ -12,8 +12,8 @@ test "the next sheet is blank again, and the last one is on the card" {
   player.hole_out(tab, player.first_course)
   tab.click("Next sheet")
   rows = tab.texts(css(".scorecard tbody tr"))
-  expect rows[..3] == ["A Short Note 5 2 6", "The Postcard 5", "The Love Letter"]
-  expect rows[6] == "Total 5 2 6"
+  expect rows[..3] == ["A Short Note 5 2 6 2", "The Postcard 5", "The Love Letter"]
+  expect rows[6] == "Total 5 2 6 2"
   expect tab.texts(css(".tally dd")) == ["2 of 6", "5", "0"]
   expect tab.is_disabled("Undo")
   for place in [
@@ -33,7 +33,7 @@ test "the card doesn't give away that a rolling ball will drop" {
   tab.pointer_up()
   expect tab.texts(css(".scorecard tbody tr"))[0] == "A Short Note 5"
   player.wait_for_ball(tab)
-  expect tab.texts(css(".scorecard tbody tr"))[0] == "A Short Note 5 2 0"
+  expect tab.texts(css(".scorecard tbody tr"))[0] == "A Short Note 5 2 0 2"
 }
 
 test "a whole round adds up, and leads to a new one" {
@@ -43,22 +43,23 @@ test "a whole round adds up, and leads to a new one" {
     if sheet != :note { tab.click("Next sheet") }
     if sheet == :love_letter {
       rows = tab.texts(css(".scorecard tbody tr"))
-      expect rows[2] == "The Love Letter 8" and rows[6] == "Total 10 4 0"
+      expect rows[2] == "The Love Letter 8" and rows[6] == "Total 10 4 0 4"
     }
 
     player.hole_out(tab, designer.design(1, sheet))
   }
 
   expect tab.texts(css(".scorecard tbody tr")) == [
-    "A Short Note 5 2 0",
-    "The Postcard 5 2 0",
-    "The Love Letter 8 4 0",
-    "The Dispatch 6 2 0",
-    "The Cipher 5 1 0",
-    "The Last Will 6 3 0",
-    "Total 35 14 0",
+    "A Short Note 5 2 0 2",
+    "The Postcard 5 2 0 2",
+    "The Love Letter 8 4 0 4",
+    "The Dispatch 6 2 0 2",
+    "The Cipher 5 1 0 1",
+    "The Last Will 6 3 0 3",
+    "Total 35 14 0 14",
   ]
-  expect player.advice(tab) == "The round is yours in 14 strokes, 21 under par."
+  expect player.advice(tab)
+    == "The round is yours in 14 strokes, 21 under par. Your net is 14, 21 under par."
   tab.click("Play another round")
   expect tab.texts(css(".scorecard tbody tr")).size == 6 and player.strokes(tab) == "0"
 }

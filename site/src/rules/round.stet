@@ -8,13 +8,23 @@ import ./rolling { Shot }
 
 pub const sheet_count = Sheet.all.size
 
+const points_a_stroke = 15
+const most_earned = 3
+
 pub type Percent = Int where 0 <= it <= 100
 
 // A sheet that was left behind before there was a Chart has none. It has the percentage of its
 // day in `pencil`, if anything was guessed.
 pub data Score { par: Size, strokes: Size, chart: Size? = none, pencil: Percent? = none }
 
-pub data Total { par: Int, strokes: Int, chart: Int }
+pub data Total { par: Int, strokes: Int, chart: Int, net: Int }
+
+// The strokes that the Chart earns back. The last stroke always stands.
+pub fn Score.earned(self) -> Size {
+  min(min((@chart else 0) / points_a_stroke, most_earned), max(@strokes - 1, 0))
+}
+
+pub fn Score.net(self) -> Size { @strokes - @earned() }
 
 // A course and its tracks aren't saved, since the number and the shots give them again.
 pub data SavedRound {
@@ -151,5 +161,6 @@ pub fn total(scores: [Score]) -> Total {
     par: scores.sum(it => it.par),
     strokes: scores.sum(it => it.strokes),
     chart: scores.sum(it => it.chart else 0),
+    net: scores.sum(it => it.net()),
   }
 }

@@ -17,15 +17,27 @@ test "a sheet can't be skipped, and the round ends after the sixth" {
   expect round.scores().map(it => it.strokes) == taken
 }
 
-test "a sheet from before the Chart adds nothing to its total" {
+test "a sheet from before the Chart adds nothing to its total, and spare points don't carry over" {
   scores = [
     Score { par: 5, strokes: 7, pencil: 90 },
     Score { par: 6, strokes: 3 },
     Score { par: 5, strokes: 9, chart: 29 },
     Score { par: 5, strokes: 4, chart: 14 },
   ]
-  expect total(scores) == Total { par: 21, strokes: 23, chart: 43 }
-  expect total([]) == Total { par: 0, strokes: 0, chart: 0 }
+  expect total(scores) == Total { par: 21, strokes: 23, chart: 43, net: 22 }
+  expect total([]) == Total { par: 0, strokes: 0, chart: 0, net: 0 }
+}
+
+fn net_of(strokes: Size, chart: Size) -> Size { Score { par: 5, strokes, chart }.net() }
+
+test net_of {
+  9, 14  => 9
+  9, 15  => 8
+  9, 44  => 7
+  9, 45  => 6
+  9, 200 => 6
+  3, 55  => 1
+  1, 55  => 1
 }
 
 test "a saved round comes back exactly" (number: RoundNumber, shots: [Shot; 3]) {
