@@ -30,7 +30,8 @@ test "a mark, an Undo, a holed sheet and the next sheet are each saved" {
   tab.reload()
   player.hole_out(tab, player.first_course)
   tab.reload()
-  expect tab.texts(css("#findings dd")) == ["no guess", "no guess", "no guess", "25 mm off, gained 6", "6"]
+  expect tab.texts(css("#findings dd"))
+    == ["no guess", "no guess", "no guess", "25 mm off, gained 6", "6"]
   expect look_at(tab, at(30, 30)) == :browned
   tab.click("Next sheet")
   tab.visit("/")

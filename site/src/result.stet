@@ -53,10 +53,13 @@ pub view Guesses(hole: Play) {
       <div class="sum"><dt>"Chart"</dt><dd>"{@report.chart()}"</dd></div>
     </dl>
     if not @report.has_guess() {
-      <p>"Next time, pencil a guess onto the blank paper between putts. It costs no strokes."</p>
+      <p>
+        "Next time, pencil a guess onto the blank paper between putts. A good one earns strokes back."
+      </p>
     } else {
       <p>
-        "A solid green line was right, and a dotted red one was wrong. Tracing over browned paper doesn’t count."
+        "The ink that you charted is blue. A solid green line was right, and a dotted red one was "
+        "wrong. Tracing over browned paper doesn’t count."
       </p>
     }
   </section>

@@ -3,6 +3,7 @@ import browser
 import ./game
 import ./hand
 import ./picture/browning { Browning }
+import ./picture/charted
 import ./picture/drawing { Frame, Pen }
 import ./picture/graphite
 import ./picture/pieces
@@ -74,6 +75,7 @@ fn paint(pen: Pen, edit sheet: Browning) {
   if game.phase is :warming(progress) { sheet.flood(hole, progress) }
   if game.phase == :revealed { sheet.flood(hole, 1.0) }
   sheet.draw(pen)
+  if game.phase == :revealed { charted.draw(pen, game.hole) }
   if game.phase is :warming(progress) { browning.draw_heat_front(pen, hole, progress) }
   pieces.draw_tee(pen, game.hole.course.plan.tee)
   paint_tracks(pen)

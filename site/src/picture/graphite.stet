@@ -80,9 +80,11 @@ fn draw_verdicts(pen: Pen, game: Play, mark: Mark) {
     trace_line(pen, traced, 30.0, "#85817c")
   }
 
+  // Shading is drawn thin, or it would hide the ink that it charted.
+  width = if mark.subject == :wall { 64.0 } else { 36.0 }
   for right in judging.stretches(game, mark, :right) {
     (from, to) = right.ends()
-    line_or_dot(pen, [from, to], 64.0, green)
+    line_or_dot(pen, [from, to], width, green)
   }
 
   for wrong in judging.stretches(game, mark, :wrong) {
