@@ -58,9 +58,10 @@ h1 em {
 #advice.refusal { color: var(--brass); }
 #advice.verdict { color: var(--foreground); font-size: 1.5rem; line-height: 1.15; }
 
-.scorecard { border: 0; background: none; font-size: 0.95rem; font-variant-numeric: lining-nums; }
+.scorecard { margin-inline: 0; padding-inline: 0; border: 0; background: none; font-size: 0.95rem; font-variant-numeric: lining-nums; }
 .scorecard :is(table, tr, th, td) { height: auto; border: 0; background: none; box-shadow: none; }
 .scorecard :is(th, td) { padding: 0.05rem 0; }
+.scorecard :is(th, td):not(:first-child) { padding-left: 0.5rem; }
 .scorecard tr:nth-child(7) td { border-top: 1px solid #c9984a44; font-weight: 700; }
 .scorecard .in-play { color: var(--brass); }
 .round-buttons { justify-content: space-between; margin-top: 0.4rem; }

@@ -26,7 +26,8 @@ live advice: Text = match game.phase {
   :at_rest if hand.aim is some(shot) => "Power {shot.power}%"
   :at_rest if hand.refused == :hole => "That cross is set: a putt has shown the hole."
   :at_rest if hand.refused is not none => "That stretch is set: a putt has browned it."
-  :at_rest if @could_start_guessing => "Putt again, or first pencil in a wall, a slope or the hole."
+  :at_rest if @could_start_guessing =>
+    "Putt again, or first pencil in a guess. Good guesses earn strokes back."
   :at_rest => hand.tool.advice
   :rolling(_) => "The paper browns where the ball goes…"
   :warming(_) => "It’s in! The whole sheet warms…"
@@ -93,6 +94,7 @@ view Invitation() {
       <h2>{game.current.sheet().title}</h2>
       <p>"Par {game.hole.course.par()}"</p>
     }
+    <p>"Pencil in what you can’t see. Good guesses earn strokes back."</p>
   </div>
 }
 

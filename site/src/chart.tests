@@ -121,3 +121,10 @@ test "a sheet that was left before there was a Chart keeps its percentage or its
   expect card(tab)[..2] == ["A Short Note 5 3 {shown} 3", "The Postcard 5 2 0 2"]
   expect card(tab)[6] == "Total 10 5 0 5"
 }
+
+test "before the first guess, the page says that good ones earn strokes back" {
+  tab = player.begin()
+  expect tab.has_text(css(".invitation"), "Good guesses earn strokes back.")
+  play(tab, [opening])
+  expect player.advice(tab).ends_with("Good guesses earn strokes back.")
+}

@@ -24,13 +24,28 @@ pub view Help() {
       </p>
       <p>
         <strong>"Guess. "</strong>
-        "Between putts, pencil in the walls, slopes and hole that you can’t see yet. It’s free, and "
-        "the ball takes no notice. When it drops, the whole sheet warms and your guesses are marked."
+        "Between putts, pencil in the walls, slopes, sand and hole that you can’t see yet. The ball "
+        "takes no notice. When it drops, the whole sheet warms and your guesses are marked. Only "
+        "what you drew on blank paper counts."
+      </p>
+      <p>
+        <strong>"Chart. "</strong>
+        "The sheet is 300 by 200 mm. A line is right within 6 mm of ink of its own kind, and charts "
+        "what’s still blank of that ink within 8 mm. You gain a point for each 10 mm of wall, each "
+        "post, and each 200 square mm of slope or sand. You lose one for each 200 square mm within "
+        "8 mm of a wrong line. A place counts once, however often you go over it. The cross gains "
+        "10 within 5 mm of the hole’s center, and one less for each further 5 mm or part of it. "
+        "The Chart is never below 0."
+      </p>
+      <p>
+        <strong>"Net. "</strong>
+        "Each full 15 points earns one stroke back, three at most. Net is your strokes less those, "
+        "and never below 1. Spare points don’t carry over to the next sheet."
       </p>
       <p>
         <strong>"The heat sets the pencil. "</strong>
-        "Once a putt browns the paper under a guessed wall or slope, that stretch is baked in, right "
-        "or wrong. So is your cross, once any of the hole shows. What’s set can’t be erased or "
+        "Once a putt browns the paper under a Wall, Slope or Sand line, that stretch is baked in, "
+        "right or wrong. So is your cross, once any of the hole shows. What’s set can’t be erased or "
         "moved, and Undo goes back only as far as the last putt."
       </p>
       <p>
