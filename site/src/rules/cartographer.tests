@@ -28,7 +28,7 @@ fn distance_to_segment(place: Vector, from: Vector, to: Vector) -> F64 {
 }
 
 // In millimeters. It's 0 or less on the ink.
-fn distance_to_ink(plan: Layout, subject: Subject, place: Vector) -> F64 {
+pub fn distance_to_ink(plan: Layout, subject: Subject, place: Vector) -> F64 {
   discs: List<Disc> = if subject == :sand { plan.sand } else { plan.slopes.map(it => it.area) }
   gaps = if subject == :wall {
     plan.walls.map(it => {

@@ -4,6 +4,7 @@ import ./layout { Disc, Layout, hole_radius }
 import ./paper { Point, millimeter }
 import ./pencil { Mark, Subject }
 import ./play { Play }
+import ./rolling { Roll }
 import ./survey { Patch, Stretch }
 import ./vector { Vector }
 import ./wall { Wall }
@@ -43,41 +44,76 @@ pub fn is_traced(game: Play, mark: Mark, place: Point) -> Bool {
 
 // The stretches of a guess at a wall, a slope or sand that have this verdict.
 pub fn stretches(game: Play, mark: Mark, verdict: Verdict) -> List<Stretch> {
-  inked = shapes(game.course.plan, mark.subject)
-  indexes = List.filled_by(mark.points.size, i => i)
-  indexes.filter_map(i => stretch_of(game, mark, i, inked, verdict))
+  spec inked = shapes(game.course.plan, mark.subject)
+  claim every found in result { found.strokes_seen == mark.strokes_seen }
+  claim every found in result {
+    any i in 0..mark.points.size { stretch_of(game, mark, i, inked, verdict) == found }
+  }
+
+  claim every i in 0..mark.points.size {
+    if stretch_of(game, mark, i, inked, verdict) is some(found) { result.has(found) }
+  }
+
+  ink_shapes = shapes(game.course.plan, mark.subject)
+  var all = List<Stretch>()
+  for i in 0..mark.points.size {
+    if stretch_of(game, mark, i, ink_shapes, verdict) is some(found) { all.push(found) }
+  }
+
+  all
 }
 
-fn all_stretches(game: Play, subject: Subject, verdict: Verdict) -> List<Stretch> {
+pub fn all_stretches(game: Play, subject: Subject, verdict: Verdict) -> List<Stretch> {
+  claim every found in result {
+    any mark in game.marks {
+      mark.subject == subject and stretches(game, mark, verdict).has(found)
+    }
+  }
+
+  claim every mark in game.marks {
+    if mark.subject == subject {
+      stretches(game, mark, verdict) returns _
+        and every found in stretches(game, mark, verdict) { result.has(found) }
+    }
+  }
+
   game.marks.filter(it => it.subject == subject).flat_map(it => stretches(game, it, verdict))
 }
 
 // The heat sets a line by its points. So a piece is a guess only if one of its ends was on blank
 // paper, or it could never be set.
-fn stretch_of(game: Play, mark: Mark, index: Size, inked: [Wall], verdict: Verdict) -> Stretch? {
+pub fn stretch_of(
+  game: Play,
+  mark: Mark,
+  index: Size,
+  inked: [Wall],
+  verdict: Verdict,
+) -> Stretch? {
+  require index < mark.points.size, mark.strokes_seen <= game.strokes()
+  claim never panics
+
   (from, to) = mark.piece(index)
   (starts_traced, ends_traced) = (is_traced(game, mark, from), is_traced(game, mark, to))
   if starts_traced and ends_traced { return none }
-  places = steps_judged(inked, from, to, verdict).filter(it => {
-    not ((starts_traced or ends_traced) and is_traced(game, mark, it))
-  })
-
-  if places.is_empty() { return none }
-  only_at = if places.size > steps_a_piece { none } else { some(places) }
-  Stretch { from, to, strokes_seen: mark.strokes_seen, only_at }
+  whole = Stretch { from, to, strokes_seen: mark.strokes_seen }
+  judged = steps_judged(inked, from, to, verdict)
+  is_blank = not starts_traced and not ends_traced
+  if is_blank and judged.size > steps_a_piece { return whole }
+  places = judged.filter(it => is_blank or not is_traced(game, mark, it))
+  if places.is_empty() { none } else { Stretch { ..whole, only_at: places } }
 }
 
 // The steps along a piece that would have this verdict on blank paper.
-fn steps_judged(inked: [Wall], from: Point, to: Point, verdict: Verdict) -> List<Point> {
+pub fn steps_judged(inked: [Wall], from: Point, to: Point, verdict: Verdict) -> List<Point> {
   // Most ink is too far off to be worth trying at every step.
-  furthest = tolerance + Vector.between(from, to).length().to_int_clamped() + 2
+  furthest = tolerance + Vector.between(from, to).length().to_int_clamped(0, paper.width) + 2
   near = inked.filter(it => furthest > paper.width or not it.clears(from, furthest))
   steps(from, to)
     .filter(place => near.any(it => not it.clears(place, tolerance)) == (verdict == :right))
 }
 
 // A disc has the shape of a post.
-fn shapes(plan: Layout, subject: Subject) -> List<Wall> {
+pub fn shapes(plan: Layout, subject: Subject) -> List<Wall> {
   if subject == :wall { return plan.walls }
   ground(plan, subject).map(it => Wall { from: it.center, to: it.center, radius: it.radius })
 }
@@ -94,36 +130,67 @@ fn steps(from: Point, to: Point) -> List<Point> {
 
 // The spots of one kind of ink that were still blank when a right guess reached them.
 pub fn charted(game: Play, subject: Subject) -> List<Vector> {
-  right = all_stretches(game, subject, :right)
-  ink(game.course.plan, subject).flat_map(patch => {
-    near = right.filter(it => it.is_near(patch))
-    patch.spots.filter(spot => {
-      strokes_seen = survey.first_reached(near, spot) else return false
-      not warmth.reaches(game.rolls[..strokes_seen], spot.point())
-    })
-  })
+  charted_by(ink(game.course.plan, subject), game.rolls, all_stretches(game, subject, :right))
 }
 
-fn ink(plan: Layout, subject: Subject) -> List<Patch> {
+fn charted_by(inked: [Patch], rolls: [Roll], right: [Stretch]) -> List<Vector> {
+  claim result.size == spots_charted(inked, rolls, right)
+
+  inked.flat_map(it => charted_in(it, rolls, right))
+}
+
+fn charted_in(patch: Patch, rolls: [Roll], right: [Stretch]) -> List<Vector> {
+  claim result.size == patch.spots.count(it => charts(right, rolls, patch, it))
+
+  near = patch.near(right)
+  patch.spots.filter(it => is_charted(it, rolls, near))
+}
+
+// Paper stays browned, so only the earliest guess needs trying.
+fn is_charted(spot: Vector, rolls: [Roll], right: [Stretch]) -> Bool {
+  claim result == any stretch in right { finds(stretch, rolls, spot) }
+
+  strokes_seen = survey.first_reached(right, spot) else return false
+  is_browned = warmth.reaches(rolls[..strokes_seen], spot.point())
+  prove every stretch in right { not is_browned or not finds(stretch, rolls, spot) } by {
+    if is_browned and strokes_seen <= stretch.strokes_seen <= rolls.size {
+      warmth.stays_browned(rolls, strokes_seen, stretch.strokes_seen, spot.point())
+    }
+  }
+
+  not is_browned
+}
+
+pub spec fn spots_charted(inked: [Patch], rolls: [Roll], right: [Stretch]) -> Int {
+  inked.sum(patch => patch.spots.count(it => charts(right, rolls, patch, it)))
+}
+
+pub spec fn charts(right: [Stretch], rolls: [Roll], patch: Patch, spot: Vector) -> Bool {
+  any stretch in right { stretch.is_near(patch) and finds(stretch, rolls, spot) }
+}
+
+// Whether a stretch reaches a spot that was blank when it was drawn.
+pub spec fn finds(stretch: Stretch, rolls: [Roll], spot: Vector) -> Bool {
+  stretch.reaches(spot)
+    and stretch.strokes_seen <= rolls.size
+    and not warmth.reaches(rolls[..stretch.strokes_seen], spot.point())
+}
+
+pub fn ink(plan: Layout, subject: Subject) -> List<Patch> {
   if subject == :wall { return plan.walls.flat_map(survey.along) }
   survey.over(ground(plan, subject))
 }
 
-fn judge_lines(game: Play, subject: Subject) -> Finding {
-  lines = game.marks.filter(it => it.subject == subject)
-  if lines.is_empty() { return :not_guessed }
-  if lines.all(mark => mark.points.all(it => is_traced(game, mark, it))) { return :only_traced }
-  :measured(gain(game, subject), loss(game, subject))
-}
+pub fn judge_lines(game: Play, subject: Subject) -> Finding {
+  (right, wrong) = (all_stretches(game, subject, :right), all_stretches(game, subject, :wrong))
+  if right.is_empty() and wrong.is_empty() {
+    return if game.marks.any(it => it.subject == subject) { :only_traced } else { :not_guessed }
+  }
 
-fn gain(game: Play, subject: Subject) -> Int {
+  found = charted_by(ink(game.course.plan, subject), game.rolls, right).size
+  spoiled = survey.count_reached(survey.whole_sheet(), wrong)
   spots_a_point = if subject == :wall { wall_spots_a_point } else { ground_spots_a_point }
-  nearest_point(charted(game, subject).size, spots_a_point)
-}
-
-fn loss(game: Play, subject: Subject) -> Int {
-  spoiled = survey.count_reached(survey.whole_sheet(), all_stretches(game, subject, :wrong))
-  nearest_point(spoiled, ground_spots_a_point)
+  :measured(nearest_point(found, spots_a_point), nearest_point(spoiled, ground_spots_a_point))
 }
 
 fn nearest_point(spots: Int, spots_a_point: Int) -> Int {

@@ -21,10 +21,18 @@ pub data Total { par: Int, strokes: Int, chart: Int, net: Int }
 
 // The strokes that the Chart earns back. The last stroke always stands.
 pub fn Score.earned(self) -> Size {
+  claim result <= 3 and 15 * result <= (@chart else 0)
+  claim result == 3 or 15 * (result + 1) > (@chart else 0) or @strokes - result <= 1
+
   min(min((@chart else 0) / points_a_stroke, most_earned), max(@strokes - 1, 0))
 }
 
-pub fn Score.net(self) -> Size { @strokes - @earned() }
+pub fn Score.net(self) -> Size {
+  // No chart costs a stroke, or makes a holed sheet free.
+  claim result <= @strokes and (result >= 1 or @strokes == 0)
+
+  @strokes - @earned()
+}
 
 // A course and its tracks aren't saved, since the number and the shots give them again.
 pub data SavedRound {
@@ -133,6 +141,8 @@ pub fn pencil_never_affects_the_ball(before: Round, marks: [Mark], shot: Shot) -
 
 // The scores of all the sheets that have been holed.
 pub fn Round.scores(self) -> List<Score> {
+  claim if not @hole.is_holed() { result == @earlier }
+
   if not @hole.is_holed() { return @earlier }
   chart = judging.report(@hole).chart()
   @earlier + [Score { par: @hole.course.par(), strokes: @hole.strokes(), chart }]

@@ -31,10 +31,6 @@ pub fn Stretch.ends(self) -> (Point, Point) {
   if @only_at is some(places) { (places[0], places[places.size - 1]) } else { (@from, @to) }
 }
 
-pub fn Stretch.is_near(self, patch: Patch) -> Bool {
-  passes_within(@from, @to, reach + patch_radius, patch.center)
-}
-
 pub fn Stretch.reaches(self, spot: Vector) -> Bool {
   if not passes_within(@from, @to, reach, spot) { return false }
   places = @only_at else return true
@@ -50,21 +46,46 @@ fn passes_within(from: Point, to: Point, distance: F64, spot: Vector) -> Bool {
 
 // How many of the spots are within reach of some stretch.
 pub fn count_reached(patches: [Patch], stretches: [Stretch]) -> Int {
-  patches.sum(patch => {
-    near = stretches.filter(it => it.is_near(patch))
-    patch.spots.count(spot => near.any(it => it.reaches(spot)))
-  })
+  claim result >= 0
+
+  patches.sum(it => it.count_reached(stretches))
+}
+
+pub fn Patch.count_reached(self, stretches: [Stretch]) -> Int {
+  near = @near(stretches)
+  @spots.count(spot => near.any(it => it.reaches(spot)))
+}
+
+pub fn Patch.near(self, stretches: [Stretch]) -> List<Stretch> {
+  stretches.filter(it => it.is_near(self))
+}
+
+pub fn Stretch.is_near(self, patch: Patch) -> Bool {
+  passes_within(@from, @to, reach + patch_radius, patch.center)
 }
 
 // The date of the earliest stretch that reaches a spot.
 pub fn first_reached(stretches: [Stretch], spot: Vector) -> Size? {
+  claim is_first(result, stretches, spot)
+
   var first: Size? = none
-  for stretch in stretches {
+  for i, stretch in stretches {
+    invariant is_first(first, stretches[..i], spot)
+
     if first is some(date) and date <= stretch.strokes_seen { continue }
     if stretch.reaches(spot) { first = stretch.strokes_seen }
   }
 
   first
+}
+
+spec fn is_first(first: Size?, stretches: [Stretch], spot: Vector) -> Bool {
+  if first is some(date) {
+    (any stretch in stretches { stretch.reaches(spot) and stretch.strokes_seen == date })
+      and every stretch in stretches { not stretch.reaches(spot) or date <= stretch.strokes_seen }
+  } else {
+    every stretch in stretches { not stretch.reaches(spot) }
+  }
 }
 
 pub fn whole_sheet() -> List<Patch> { patch_corners().map(square_patch) }

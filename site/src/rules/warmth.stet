@@ -53,6 +53,13 @@ spec fn blank_after(rolls: [Roll], place: Point, margin: Length) -> F64? {
   left_blank(try blank_after(rolls[..rolls.size - 1], place, margin), last, place, margin)
 }
 
+pub proof fn stays_browned(rolls: [Roll], earlier: Size, later: Size, place: Point) {
+  require earlier <= later <= rolls.size, reaches(rolls[..earlier], place)
+  claim reaches(rolls[..later], place)
+
+  if earlier < later { stays_browned(rolls, earlier, later - 1, place) }
+}
+
 // The share that's still blank after one more putt, or none once the paper can be read.
 fn left_blank(before: F64, rolled: Roll, place: Point, margin: Length) -> F64? {
   var blank = before, tick = 1
