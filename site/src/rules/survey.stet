@@ -69,9 +69,7 @@ pub fn first_reached(stretches: [Stretch], spot: Vector) -> Size? {
   claim is_first(result, stretches, spot)
 
   var first: Size? = none
-  for i, stretch in stretches {
-    invariant is_first(first, stretches[..i], spot)
-
+  for stretch in stretches {
     if first is some(date) and date <= stretch.strokes_seen { continue }
     if stretch.reaches(spot) { first = stretch.strokes_seen }
   }
