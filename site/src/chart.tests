@@ -2,6 +2,9 @@
 import test_tabs { BrowserTab, css }
 import ./player { card, drag, findings, mm, opening, play, tap }
 import ./rules/designer
+import ./rules/pencil { Subject }
+import ./rules/round { SavedRound }
+import ./rules/samples { drawn, saved_at }
 
 with test_tabs
 
@@ -127,4 +130,36 @@ test "before the first guess, the page says that good ones earn strokes back" {
   expect tab.has_text(css(".invitation"), "Good guesses earn strokes back.")
   play(tab, [opening])
   expect player.advice(tab).ends_with("Good guesses earn strokes back.")
+}
+
+// In the second browser each line is in the wrong pencil, and the cross is far from the hole.
+test "until the ball drops, the page reads the same whether the guesses are right or wrong" {
+  set_time_limit(120s)
+  lines = [(mm(210, 110), mm(211, 195)), (mm(240, 96), mm(284, 96)), (mm(172, 170), mm(200, 162))]
+  tabs = [(0, mm(123, 124)), (1, mm(20, 180))].map(((shift, cross)) => {
+    marks = List.filled_by(3, i => {
+      drawn([Subject.wall, :slope, :sand][(i + shift) % 3], lines[i].0.point(), lines[i].1.point())
+    })
+
+    guessed = marks + [drawn(:hole, cross.point(), cross.point())]
+    player.resume(
+      SavedRound { ..saved_at(1, :note, [opening]), marks: guessed },
+      browser: "{shift}",
+    )
+  })
+
+  // These are on ink that the right lines chart, both blank and browned.
+  places = [mm(210, 105), mm(275, 91), mm(246, 92), mm(186, 171)].map(it => it.point())
+  for _ in 0..2 {
+    for tab in tabs { player.wait_for_ball(tab) }
+    expect tabs[0].screen() == tabs[1].screen()
+    for tab in tabs { player.pull_back(tab, tap) }
+    for tab in tabs { tab.pointer_up() }
+    expect tabs[0].screen() == tabs[1].screen()
+    expect player.colors_at(tabs[0], places) == player.colors_at(tabs[1], places)
+  }
+
+  for tab in tabs { player.wait_for_ball(tab) }
+  expect card(tabs[0])[0] != card(tabs[1])[0]
+  expect player.colors_at(tabs[0], places) != player.colors_at(tabs[1], places)
 }

@@ -3,9 +3,11 @@ import test_tabs
 import ../player
 import ../rules/caddie
 import ../rules/designer { Sheet }
+import ../rules/pencil { Subject }
 import ../rules/play { Play }
 import ../rules/rolling { Shot }
-import ../rules/samples { all_over, saved_at }
+import ../rules/round { SavedRound }
+import ../rules/samples { all_over, drawn, saved_at }
 
 with test_tabs
 
@@ -85,4 +87,19 @@ test "a blank sheet looks the same whatever course it hides" {
   places = all_over().filter(it => player.is_in_view(first, it) and player.is_in_view(second, it))
   expect player.colors_at(player.resume(saved_at(1, :note, [])), places)
     == player.colors_at(player.resume(saved_at(2, :last_will, []), browser: "other"), places)
+}
+
+// On the first course, each line is right for part of its way.
+test "a guess looks the same whatever course it lies over" {
+  set_time_limit(120s)
+  marks = [Subject.wall, :slope, :sand].map(it => {
+    drawn(it, player.mm(180, 170 + 2 * Int(it)).point(), player.mm(270, 70 + 2 * Int(it)).point())
+  })
+
+  places = marks.flat_map(it => it.points)
+  shown = [saved_at(1, :note, []), saved_at(2, :last_will, [])].map(it => {
+    player.colors_at(player.resume(SavedRound { ..it, marks }, browser: "{it.number}"), places)
+  })
+
+  expect shown[0] == shown[1]
 }
