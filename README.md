@@ -44,7 +44,9 @@ card shows it for the sheet in play, but its totals cover only the sheets that h
 **The Chart** counts how much you found. The sheet counts as 300 by 200 mm.
 - Only what you drew on blank paper is a guess, and a cross isn't one once any of the hole has
   shown. Paper counts as browned once it's 14% of the way from blank to brown, so a guess on the
-  faintest fringe of a track is still a guess.
+  faintest fringe of a track is still a guess. A line is kept as points 1.5 mm apart, and the heat
+  sets it by those. So between two points that were both on browned paper none of it is a guess, and
+  the eraser takes the piece between a set point and a loose one.
 - A stretch of Wall, Slope or Sand line is right within 6 mm of ink of its own kind, and wrong
   elsewhere. Ink is *charted* where it lies within 8 mm of a right guess of its kind, and was itself
   still blank when that guess was drawn.
@@ -106,10 +108,22 @@ page calls to putt, pencil, save and move on. The handlers and the drawing have 
 - Only tested, by drags of each tool that wander over the edges and corners. A line that an earlier
   version drew along the edge is still judged, since a save doesn't say where the hand went.
 
-**The Chart can't be padded.** Adding a copied line, a wrong line, or a line on browned paper never
-raises it.
+**The Chart can't be padded.**
+- Proved: adding a line never raises the Chart if it's an exact copy of another, drawn then or any
+  number of putts later, or if the judging finds none of it right, or if all its points are on
+  browned paper.
+- Only tested: which stretches are right, and the size of each gain and loss. A slow model checks
+  those on random courses, and plain geometry checks the measuring.
+
+**A chart earns back at most three strokes, and never the last.**
+- Proved: a sheet earns one stroke for each full 15 points, as far as those two limits allow, and
+  its Net is never above its strokes.
+- Only tested: the totals, the headlines, the card, and sheets from before there was a Chart.
 
 **Until the ball drops, nothing on the page depends on whether a guess is right.**
+- Proved: until then, a round's scores are just those of its earlier sheets.
+- Only tested: that the words and the picture are the same for right guesses and wrong ones, while
+  the last putt is rolling too.
 
 **The generator rejects any layout without a ball-wide passage.**
 - Proved: every course has a chain of overlapping discs from the tee to the hole, and at every point
@@ -141,15 +155,15 @@ raises it.
 - Only tested. The picture, the judging and the setting of guesses take each scorch's size and fading
   from rules/warmth.stet, and a page test finds that they agree to within half a millimeter.
 
-The rest of the judging, the eraser, par and the scorecard are only tested. The sounds run in the
+The cross's points, the blue ink, the eraser and par are only tested. The sounds run in the
 tests, but nothing checks how they sound.
 
 ## The code
 
 | In site/src | |
 |-|-|
-| rules/ | The course and its generator, the physics, the pencil and the scores. It has no vars or views. |
-| picture/ | Drawing on the canvas. browning.stet has the mask. |
+| rules/ | The course and its generator, the physics, the pencil and the scores. It has no vars or views. judging.stet has the Chart, and survey.stet measures for it. |
+| picture/ | Drawing on the canvas. browning.stet has the mask, and charted.stet the blue ink. |
 | game.stet, hand.stet | The round's state, and the player's gestures. |
 | The other files | Views, keys and sound. |
 
