@@ -21,13 +21,15 @@ pub data Total { par: Int, strokes: Int, chart: Int, net: Int }
 
 // The strokes that the Chart earns back. The last stroke always stands.
 pub fn Score.earned(self) -> Size {
-  claim result <= 3 and 15 * result <= (@chart else 0)
+  claim result <= 3 and 15 * result <= (@chart else 0) and (result == 0 or result < @strokes)
   claim result == 3 or 15 * (result + 1) > (@chart else 0) or @strokes - result <= 1
 
   min(min((@chart else 0) / points_a_stroke, most_earned), max(@strokes - 1, 0))
 }
 
 pub fn Score.net(self) -> Size {
+  claim result + @earned() == @strokes
+
   // No chart costs a stroke, or makes a holed sheet free.
   claim result <= @strokes and (result >= 1 or @strokes == 0)
 
