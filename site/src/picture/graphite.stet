@@ -80,11 +80,17 @@ fn draw_verdicts(pen: Pen, game: Play, mark: Mark) {
     trace_line(pen, traced, 30.0, "#85817c")
   }
 
-  // Shading is drawn thin, or it would hide the ink that it charted.
-  width = if mark.subject == :wall { 64.0 } else { 36.0 }
-  for right in judging.stretches(game, mark, :right) {
-    (from, to) = right.ends()
-    line_or_dot(pen, [from, to], width, green)
+  // Shading is drawn thin, or it would hide the ink that it charted. A pale edge shows it up
+  // against a dark hollow.
+  coats: List<(F64, Text)> = if mark.subject == :wall {
+    [(64.0, green)]
+  } else {
+    [(56.0, glaze), (36.0, green)]
+  }
+
+  right = judging.stretches(game, mark, :right).map(it => it.ends())
+  for (width, color) in coats {
+    for (from, to) in right { line_or_dot(pen, [from, to], width, color) }
   }
 
   for wrong in judging.stretches(game, mark, :wrong) {
