@@ -12,10 +12,23 @@ Chromium.
     stet test           # runs the tests, which need Node 22.15 and Chromium
     stet release        # writes the site to site/dist
 
+## Open question for the owner
+
+- **Should the aim's line feel ink that's still hidden?** Today it doesn't. The ticket asks for the
+  way that the ball will roll, but SPEC.md says that only the ball's past tracks reveal the course.
+  Aiming is free, so a line that felt everything would find each wall, slope, bunker and the hole
+  without a stroke, and they could then be traced for the Chart. So the line takes blank paper to be
+  bare, and a putt that meets something hidden leaves the line there. All seven of the ticket's
+  cases come out as written.
+
 ## How to play
 
 - **Putt** by dragging back anywhere on the paper and letting go. A long putt shows more, and a slow
   ball browns a wider track. A fast one skips over the hole. Escape calls off a putt.
+- **Aim** by the dotted line, which shows the way that the ball will roll. It bends on slopes and
+  falls short in sand. It ends in an *open ring* where the ball will rest, in a *filled ring* where
+  it will drop, or in an *arrowhead* where it will first bounce off a wall or the paper's edge. What
+  happens after a bounce is yours to judge.
 - **Guess** between putts, with the Wall, Slope, Sand and Hole pencils. Ruler lines are for
   following arrows, and aren't judged. Erase and Undo work on marks, and never on strokes. Undo goes
   back no further than the last putt.
@@ -27,6 +40,11 @@ Chromium.
 The address names the round, so a friend who opens it gets the same six sheets. The browser keeps
 the last twelve rounds that you played, finished or not, and a reload doesn't take back a putt. If
 the browser won't save, the page says so, and the game lasts only until the next reload.
+
+**The line knows only what the heat has shown.** It feels a slope or sand where the paper under the
+ball's center is browned, a wall where the spot that the ball would touch is browned, and the hole
+once any of it has shown. Everywhere else it runs as on bare paper, and it takes no notice of the
+pencil. Even the softest bounce ends it. Each ending is centered where the ball's center will be.
 
 **The heat sets the pencil.** A stretch of a Wall, Slope or Sand line is set when a later putt
 browns the blank paper that it was drawn on. The cross is set when a putt first shows any of the
