@@ -1,7 +1,7 @@
 // What the course does to a rolling ball. These work in floats, and only propose where it goes
 // next. rolling.stet decides whether it may.
 import ./layout { Layout, Slope, ball_radius }
-import ./paper
+import ./paper { Point }
 import ./vector { Vector }
 import ./wall { Wall }
 
@@ -116,6 +116,13 @@ fn Ball.rebound(edit self, push: Vector) -> F64 {
   @position += push
   @velocity += normal * (impact * (1.0 + bounciness))
   impact
+}
+
+// The spot of a wall that a ball here would touch first. Inside the wall, that's the place itself.
+pub fn nearest_ink(barrier: Wall, position: Vector) -> Point {
+  spine = nearest_on_spine(barrier, position)
+  outward = position - spine
+  (spine + outward.with_length(min(outward.length(), F64(barrier.radius)))).point()
 }
 
 fn nearest_on_spine(barrier: Wall, position: Vector) -> Vector {

@@ -7,8 +7,8 @@ import ./vector { Vector }
 
 pub const ticks_a_second = 120
 
-const tick_seconds = 1.0 / F64(ticks_a_second)
-const most_ticks = 12 * ticks_a_second
+pub const tick_seconds = 1.0 / F64(ticks_a_second)
+pub const most_ticks = 12 * ticks_a_second
 const speed_for_each_percent = 125.0
 const fastest_drop = 6000.0
 const softest_knock = 250.0
@@ -56,27 +56,29 @@ pub fn roll(plan: Layout, start: Point, shot: Shot) -> Roll {
     result.track[i].is_within(ball_radius, result.track[i - 1])
   }
 
-  speed = F64(shot.power) * speed_for_each_percent
-  var ball = Ball {
-    position: Vector.of(start),
-    velocity: shot.direction() * speed,
-    edition: shot.edition,
-  }
-
-  var track: List<Point> = [start], knocks = List<Knock>()
+  var ball = strike(start, shot), track: List<Point> = [start], knocks = List<Knock>()
   for tick in 1..=most_ticks {
     here = track[track.size - 1]
     if ball.has_stopped(plan) or drops(plan, here, ball.velocity.length()) { break }
     ball.coast(plan, tick_seconds)
     impact = ball.collide(plan.walls)
     if impact > softest_knock { knocks.push(Knock { tick, speed: impact.to_int_clamped() }) }
-
-    next = step(plan, here, ball.position.point())
-    if next != ball.position.point() { ball.position = Vector.of(next) }
-    track.push(next)
+    track.push(settle(edit ball, plan, here))
   }
 
   Roll { shot, track, knocks }
+}
+
+pub fn strike(start: Point, shot: Shot) -> Ball {
+  speed = F64(shot.power) * speed_for_each_percent
+  Ball { position: Vector.of(start), velocity: shot.direction() * speed, edition: shot.edition }
+}
+
+// Ends a tick that began `here`, and returns the track's next place.
+pub fn settle(edit ball: Ball, plan: Layout, here: Point) -> Point {
+  next = step(plan, here, ball.position.point())
+  if next != ball.position.point() { ball.position = Vector.of(next) }
+  next
 }
 
 // In a tight corner, one wall can push the ball into another. It then stays put for a tick.
@@ -91,6 +93,6 @@ fn step(plan: Layout, here: Point, proposed: Point) -> Point {
 }
 
 // A ball that's too fast skips over the hole.
-fn drops(plan: Layout, place: Point, speed: F64) -> Bool {
+pub fn drops(plan: Layout, place: Point, speed: F64) -> Bool {
   speed <= fastest_drop and place.is_within(hole_radius, plan.hole)
 }
