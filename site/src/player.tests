@@ -15,6 +15,8 @@ import ./rules/vector { Vector }
 // The first sheet of the round that `begin` opens.
 pub const first_course = designer.design(1, :note)
 
+pub const middle = Vector { x: 6000.0, y: 4000.0 }
+
 pub fn begin() -> BrowserTab {
   tab = open_tab("/?round=1")
   tab.set_frame_rate(4)
@@ -85,11 +87,24 @@ pub fn is_brass(tab: BrowserTab, ball: Point) -> Bool {
   color.r > 160 and color.b < 60
 }
 
+// Until the ball drops, only the aim's line is this color.
+pub fn is_green(color: TestColor) -> Bool { color.r < 60 and color.g > 110 and color.b < 110 }
+
+// How many of 21 places, from one end to the other, have the aim's line on them.
+pub fn count_green(tab: BrowserTab, from: Point, to: Point) -> Int {
+  places = List.filled_by(21, i => Vector.of(from).toward(Vector.of(to), F64(i) / 20.0).point())
+  colors_at(tab, places).count(is_green)
+}
+
 pub fn pull_back(tab: BrowserTab, shot: Shot) {
-  middle = Vector { x: 6000.0, y: 4000.0 }
   point_at(tab, middle)
   tab.pointer_down()
-  point_at(tab, middle - shot.direction() * (200.0 + 28.0 * F64(shot.power)))
+  point_at(tab, pulled_to(shot))
+}
+
+// Where a pull from the middle of the sheet has to go.
+pub fn pulled_to(shot: Shot) -> Vector {
+  middle - shot.direction() * (200.0 + 28.0 * F64(shot.power))
 }
 
 pub fn wait_for_ball(tab: BrowserTab) {

@@ -2,11 +2,13 @@
 import browser
 import ./game
 import ./hand
+import ./picture/aim_line
 import ./picture/browning { Browning }
 import ./picture/charted
 import ./picture/drawing { Frame, Pen }
 import ./picture/graphite
 import ./picture/pieces
+import ./rules/forecast
 import ./rules/vector { Vector }
 
 const finest_pixel_ratio = 2.0
@@ -122,8 +124,14 @@ fn paint_ball(pen: Pen) {
         pieces.draw_pull(pen, anchor, held, hand.slack)
       }
 
-      if hand.aim is some(shot) { pieces.draw_aim(pen, game.hole.ball(), shot) }
-      pieces.draw_ball(pen, Vector.of(game.hole.ball()))
+      (plan, ball) = (game.hole.course.plan, game.hole.ball())
+      if hand.aim is some(shot) { pieces.draw_putter(pen, ball, shot) }
+      pieces.draw_ball(pen, Vector.of(ball))
+
+      // This goes over the ball, which would hide the end of a short line.
+      if hand.aim is some(shot) {
+        aim_line.draw(pen, forecast.foresee(plan, game.hole.rolls, ball, shot))
+      }
     }
     :rolling(tick) => if game.hole.rolls.last() is some(rolled) {
       pieces.draw_ball(pen, Vector.of(rolled.track[tick]))

@@ -59,8 +59,7 @@ test "the aim points where the ball will go, and the ball is drawn where it stop
   expect is_brass(tab, plan.tee) and not is_brass(tab, end)
 
   player.pull_back(tab, at_the_wall)
-  arrowhead = player.color_at(tab, at(10_100, 7100))
-  expect arrowhead.b > arrowhead.r + 40
+  expect player.count_green(tab, at(10_200, 7100), at(10_000, 7100)) > 0
   tab.pointer_up()
   player.wait_for_ball(tab)
   expect is_brass(tab, end) and not is_brass(tab, plan.tee)

@@ -1,4 +1,4 @@
-// What lies on top of the paper: the tee, the ball, its tracks and the player's aim.
+// What lies on top of the paper: the tee, the ball, its tracks and the putter.
 import browser
 import ../rules/layout { ball_radius }
 import ../rules/paper { Point }
@@ -43,14 +43,9 @@ pub fn draw_ball(pen: Pen, center: Vector, scale: F64 = 1.0) {
   })
 }
 
-// This is given no course, so the aim can't hint at what's hidden.
-pub fn draw_aim(pen: Pen, ball: Point, shot: Shot) {
+pub fn draw_putter(pen: Pen, ball: Point, shot: Shot) {
   (center, ahead) = (Vector.of(ball), shot.direction())
-  tip = center + ahead * (420.0 + 22.0 * F64(shot.power))
-  (neck, side) = (tip - ahead * 170.0, ahead.turned() * 80.0)
-  drawing.dashed(pen, 1.0, 85.0, () => line(pen, [center + ahead * 220.0, neck], 42.0, blue))
-  drawing.polygon(pen, [tip, neck + side, neck - side], blue)
-
+  side = ahead.turned() * 80.0
   putter = center - ahead * (200.0 + 3.5 * F64(shot.power))
   line(pen, [putter + side * 2.2, putter - side * 2.2], 85.0, "#33363c")
   line(pen, [putter + side * 2.0, putter - side * 2.0], 26.0, "#a4a9b2")
