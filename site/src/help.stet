@@ -23,6 +23,13 @@ pub view Help() {
         "brings out the ink. A long putt shows more, but every putt costs one stroke."
       </p>
       <p>
+        <strong>"Aim. "</strong>
+        "The dotted green line shows the way that the ball will roll. It ends in an open ring where "
+        "the ball will rest, a filled ring where it will drop, or an arrowhead where it will first "
+        "bounce. The rest is yours to judge. The line knows only the ink that the heat has brought "
+        "out, so blank paper can still surprise you. Aiming is free."
+      </p>
+      <p>
         <strong>"Guess. "</strong>
         "Between putts, pencil in the walls, slopes, sand and hole that you can’t see yet. The ball "
         "takes no notice. When it drops, the whole sheet warms and your guesses are marked. Only "

@@ -7,6 +7,10 @@ test "the help opens and closes, and keys pressed in it don't play" with test_ta
   expect tab.is_visible(role(:dialog)) and tab.is_visible("Guess at a wall")
   expect tab.has_text(role(:dialog), "What’s set can’t be erased or moved")
   expect tab.has_text(role(:dialog), "Each full 15 points earns one stroke back")
+  for ending in ["an open ring", "a filled ring", "an arrowhead"] {
+    expect tab.has_text(role(:dialog), "{ending} where")
+  }
+
   expect tab.is_visible("Guess at sand")
   for key in ["up", "space", "w"] { tab.press(key) }
   tab.click("Back to the sheet")
