@@ -46,7 +46,10 @@ fn shown_at(plan: Layout, rolls: [Roll], position: Vector) -> Layout {
     not it.clears(place, 2 * ball_radius) and reaches(rolls, forces.nearest_ink(it, position))
   })
 
-  if reaches(rolls, place) {
+  // Asking about the heat is the slow part, and most of a sheet is bare anyway.
+  is_bare = plan.slopes.all(it => forces.pull(it, position).length() == 0.0)
+    and not plan.sand.any(it => it.covers(place))
+  if not is_bare and reaches(rolls, place) {
     Layout { ..plan, walls }
   } else {
     Layout { tee: plan.tee, hole: plan.hole, walls }
