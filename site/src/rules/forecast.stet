@@ -16,6 +16,14 @@ pub fn Forecast.end(self) -> Point { @track[@track.size - 1] }
 
 // `rolls` are the putts that have browned the paper so far.
 pub fn foresee(plan: Layout, rolls: [Roll], start: Point, shot: Shot) -> Forecast {
+  claim result.track[0] == start
+
+  // A filled ring is always in the hole, and never points out one that's hidden.
+  claim if result.ending == :drop {
+    result.end().is_within(hole_radius, plan.hole)
+      and reaches(rolls, plan.hole, margin: hole_radius)
+  }
+
   has_hole_shown = reaches(rolls, plan.hole, margin: hole_radius)
   var ball = rolling.strike(start, shot), track: List<Point> = [start]
   for _ in 1..=most_ticks {
@@ -41,6 +49,9 @@ pub fn foresee(plan: Layout, rolls: [Roll], start: Point, shot: Shot) -> Forecas
 
 // What's on browned paper, of the ground under a ball and the walls that it could touch this tick.
 fn shown_at(plan: Layout, rolls: [Roll], position: Vector) -> Layout {
+  claim reaches(rolls, position.point()) or (result.slopes.is_empty() and result.sand.is_empty())
+  claim every barrier in result.walls { reaches(rolls, forces.nearest_ink(barrier, position)) }
+
   place = position.point()
   walls = plan.walls.filter(it => {
     not it.clears(place, 2 * ball_radius) and reaches(rolls, forces.nearest_ink(it, position))
