@@ -25,10 +25,10 @@ Chromium.
 
 - **Putt** by dragging back anywhere on the paper and letting go. A long putt shows more, and a slow
   ball browns a wider track. A fast one skips over the hole. Escape calls off a putt.
-- **Aim** by the dotted line, which shows the way that the ball will roll. It bends on slopes and
-  falls short in sand. It ends in an *open ring* where the ball will rest, in a *filled ring* where
-  it will drop, or in an *arrowhead* where it will first bounce off a wall or the paper's edge. What
-  happens after a bounce is yours to judge.
+- **Aim** by the dotted green line, which shows the way that the ball will roll. It bends on slopes
+  and falls short in sand. It ends in an *open ring* where the ball will rest, in a *filled ring*
+  where it will drop, or in an *arrowhead* where it will first bounce off a wall or the paper's edge.
+  What happens after a bounce is yours to judge.
 - **Guess** between putts, with the Wall, Slope, Sand and Hole pencils. Ruler lines are for
   following arrows, and aren't judged. Erase and Undo work on marks, and never on strokes. Undo goes
   back no further than the last putt.
@@ -108,6 +108,20 @@ page calls to putt, pencil, save and move on. The handlers and the drawing have 
 - Proved, of every track in a round: no point overlaps a wall or the paper's edge, and the points
   are at most a ball's radius apart, which is too little to hop a wall.
 
+**Only the ball's past tracks reveal the course, and aiming doesn't.**
+- Proved: a line that ends in a filled ring ends in the hole, and only once some of the hole has
+  shown. The lookup that the line's trial ball uses gives no slope or sand on blank paper, and no
+  wall whose nearest spot is blank. Which paper is browned, and which spot is nearest, are only tested.
+- Only tested: that the whole line is the same on two courses that differ only in what's hidden, and
+  that a sliver doesn't give away the rest of its wall, slope or sand.
+
+**The aim's line is the ball's track, until the ball bounces or meets something hidden.**
+- Only tested, point for point on random courses, along with which ending it has. Page tests read
+  the endings back, aiming by mouse, keys and finger.
+- Only tested: that aiming changes no stroke, mark or score.
+- Measured by hand: a repaint while aiming took about 2 ms after 30 putts, and 12 at worst. That was
+  in Chromium on a desktop, and no real phone has been tried.
+
 **Pencil guesses never affect the ball.**
 - Proved: a putt's track is what the physics gives for the course, the ball's place and the shot.
   So whatever is penciled first, it's exactly the same. Marks can't be changed once the ball has
@@ -180,8 +194,8 @@ tests, but nothing checks how they sound.
 
 | In site/src | |
 |-|-|
-| rules/ | The course and its generator, the physics, the pencil and the scores. It has no vars or views. judging.stet has the Chart, and survey.stet measures for it. |
-| picture/ | Drawing on the canvas. browning.stet has the mask, and charted.stet the blue ink. |
+| rules/ | The course and its generator, the physics, the pencil and the scores. It has no vars or views. judging.stet has the Chart, and survey.stet measures for it. forecast.stet works out the aim's line. |
+| picture/ | Drawing on the canvas. browning.stet has the mask, charted.stet the blue ink, and aim_line.stet the aim's line. |
 | game.stet, hand.stet | The round's state, and the player's gestures. |
 | The other files | Views, keys and sound. |
 
