@@ -88,12 +88,15 @@ nothing to that total, and has its strokes as its Net.
 
 ## The rules that it keeps
 
-The claims are in site/src/rules, and hold for calls that return. They stop at `Round`, which the
-page calls to putt, pencil, save and move on. The handlers and the drawing have page tests.
+The proofs are in site/src/rules. They all leave three things to the tests:
+- The page itself: that it passes on what you did, and draws and saves what the rules give it.
+- Which paper counts as browned, and when the hole counts as shown. REVIEWS.md has a case where the
+  hole counts as shown just before any of it can be seen.
+- That the rules always give an answer, and never crash or hang.
 
 **The course is fixed before the first stroke.**
-- Proved: no putt or pencil mark changes it, and it's always the one that the generator gives for
-  the round's number and the sheet, in a resumed round too. Moving on keeps the round's number.
+- Proved: it depends only on the round's number and the sheet. No putt, pencil mark or reload changes
+  it, and the next sheet is from the same round.
 
 **Revealed ink is truthful.**
 - Only tested: that the ink has the right place and size. Page tests read pixels back on 13 courses,
@@ -105,35 +108,34 @@ page calls to putt, pencil, save and move on. The handlers and the drawing have 
 - Only tested: that the ball meets walls, slopes, sand and the hole at those same edges and nowhere
   else, and how it then bounces, turns, slows and drops. It bounces off the face that's inked, even
   where walls join, and stops on a steep slope only if a wall or an edge holds it up.
-- Proved, of every track in a round: no point overlaps a wall or the paper's edge, and the points
-  are at most a ball's radius apart, which is too little to hop a wall.
+- Proved: the ball never overlaps a wall or the paper's edge. It moves at most its own radius at each
+  step, which is too little to hop a wall.
 
 **Only the ball's past tracks reveal the course, and aiming doesn't.**
-- Proved: a line that ends in a filled ring ends in the hole, and only once some of the hole has
-  shown. The lookup that the line's trial ball uses gives no slope or sand on blank paper, and no
-  wall whose nearest spot is blank. Which paper is browned, and which spot is nearest, are only tested.
-- Only tested: that the whole line is the same on two courses that differ only in what's hidden, and
-  that a sliver doesn't give away the rest of its wall, slope or sand.
+- Proved: a filled ring is always in the hole, and appears only once the hole counts as shown.
+- Only tested: that the aim's line gives away nothing else. It's the same on two courses that differ
+  only in what's hidden, and a sliver doesn't give away the rest of its wall, slope or sand. One step
+  of this is proved: when the line looks up the ground and the walls, it's given none on blank paper.
 
 **The aim's line is the ball's track, until the ball bounces or meets something hidden.**
 - Only tested, point for point on random courses, along with which ending it has. Page tests read
   the endings back, aiming by mouse, keys and finger.
+- No ending is a promise if the line crosses any blank paper. Even a filled ring can then miss.
 - Only tested: that aiming changes no stroke, mark or score.
 - Measured by hand: a repaint while aiming took about 2 ms after 30 putts, and 12 at worst. That was
   in Chromium on a desktop, and no real phone has been tried.
 
 **Pencil guesses never affect the ball.**
-- Proved: a putt's track is what the physics gives for the course, the ball's place and the shot.
-  So whatever is penciled first, it's exactly the same. Marks can't be changed once the ball has
-  dropped.
+- Proved: a shot takes exactly the same track, whatever is penciled first.
 - Only tested: that the page passes on the shot that was aimed, however many marks there are.
 
 **Once a guess is set, nothing removes it or changes how it's judged.**
-- Proved: after any putt or any change to the marks, each point that was set is still there and still
-  set, as the same kind of guess with the same date. No other cross takes a set one's place. For the
-  marks, that's because every change is checked, and refused if it would alter what's set.
-- Only tested: which points are set, that a point is judged by just its kind, place and date, and
-  that fair changes get through. A plain model follows random drawing, erasing, putting and reloading.
+- Proved: each point that's set stays set, through any putt, drawing or erasing. It keeps its kind,
+  its place and the turn that it was drawn on, and no other cross replaces a set one. That holds
+  because every change to the marks is checked, and refused if it would alter what's set.
+- Proved: no mark can be changed once the ball has dropped.
+- Only tested: which points are set, how they and the line between them are judged, and that fair
+  changes get through. A plain model follows random drawing, erasing, putting and reloading.
 - Only tested: how far Undo goes, a second tab, the baked look, and what the page says.
 
 **Only what's drawn on the paper is judged.**
@@ -141,25 +143,26 @@ page calls to putt, pencil, save and move on. The handlers and the drawing have 
   version drew along the edge is still judged, since a save doesn't say where the hand went.
 
 **The Chart can't be padded.**
-- Proved: adding a line never raises the Chart if it's an exact copy of another, drawn then or any
-  number of putts later, or if the judging finds none of it right, or if all its points are on
-  browned paper.
-- Only tested: which stretches are right, and the size of each gain and loss. A slow model checks
-  those on random courses, and plain geometry checks the measuring.
+- Proved: three kinds of line never raise the Chart: an exact copy of an earlier line, a line with
+  no part that's judged right, and a line that's drawn wholly on browned paper.
+- Only tested: that a place counts once when different lines go over it, which stretches are right,
+  and the size of each gain and loss. A slow model checks those on random courses, and plain geometry
+  checks the measuring.
 
 **A chart earns back at most three strokes, and never the last.**
-- Proved: a sheet earns one stroke for each full 15 points, as far as those two limits allow, and
-  its Net is never above its strokes.
-- Only tested: the totals, the headlines, the card, and sheets from before there was a Chart.
+- Proved: each full 15 points earns one stroke, within those two limits, and a sheet's Net is its
+  strokes less those earned.
+- Only tested: that the card gets each sheet's own Chart, the totals, the headlines, and sheets from
+  before there was a Chart.
 
 **Until the ball drops, nothing on the page depends on whether a guess is right.**
-- Proved: until then, a round's scores are just those of its earlier sheets.
+- Proved: the sheet in play has no score until the putt that holes it is struck.
 - Only tested: that the words and the picture are the same for right guesses and wrong ones, while
   the last putt is rolling too.
 
 **The generator rejects any layout without a ball-wide passage.**
-- Proved: every course has a chain of overlapping discs from the tee to the hole, and at every point
-  in them the ball is on the paper and overlaps no wall. Points are whole units of 1/40 mm.
+- Proved: every course has an unbroken way from the tee to the hole, along which the ball stays on
+  the paper and clear of every wall. Places are measured to 1/40 mm.
 - Only tested: that the generator ever accepts a layout, and that holes can be finished in spite of
   slopes and sand. It wants room to spare, so it also rejects passages that the ball would only just
   fit through.
@@ -167,15 +170,15 @@ page calls to putt, pencil, save and move on. The handlers and the drawing have 
 **Each putt adds exactly one stroke.**
 - Proved: until the ball drops, a putt adds one stroke and starts where the ball lay. After that it
   does nothing. The pencil adds none, and moving to the next sheet keeps the count.
-- Checked by the compiler: only one action on the page, `game.putt`, can call `Round.putt`.
+- Checked by the compiler: the page has just one action that can strike the ball.
 - Only tested: that one gesture is one putt, and an interrupted one is none.
 
 **A reload doesn't take back a putt.**
-- Proved: resuming what a round saved gives exactly that round, with its strokes, tracks, marks and
-  earlier scores. The exception is a round with a mark that's dated after its last putt, which is
-  refused. The round that was saved last is the one that's found under its number.
+- Proved: a saved round comes back exactly, with its strokes, tracks, marks and earlier scores, and
+  a round that has just been saved is found by its number. The exception is a save with a mark from
+  a turn that hasn't been played, which is refused.
 - Only tested: that the page never makes such a mark, that it saves after each change, that the
-  other eleven rounds are kept, and the trip through JSON and the browser's storage.
+  other eleven rounds are kept, and that the browser's storage gives back what was saved.
 - Only tested: that a putt which an earlier version saved keeps its track, even where the physics
   has since been mended.
 
@@ -184,8 +187,8 @@ page calls to putt, pencil, save and move on. The handlers and the drawing have 
 - Only tested: that the buttons use that number.
 
 **What's drawn on browned paper doesn't count.**
-- Only tested. The picture, the judging and the setting of guesses take each scorch's size and fading
-  from rules/warmth.stet, and a page test finds that they agree to within half a millimeter.
+- Only tested, apart from the proof above that such a line never raises the Chart. A page test
+  finds that what looks browned and what counts as browned agree to within half a millimeter.
 
 The cross's points, the blue ink, the eraser and par are only tested. The sounds run in the
 tests, but nothing checks how they sound.
