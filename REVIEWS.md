@@ -1,5 +1,64 @@
 # Reviews
 
+## 2027-01-08, a second review, of commit d7e1cc5
+
+This looked where the review below didn't, at the same code. There are two more bugs, and three
+things for the owner to decide. Each was seen in the released page, in Chromium. Cases start afresh
+on the first sheet of round 1 unless they name another, with places and degrees as below.
+
+### Bug: after a graphics reset the sheet stays blank, and putts still count
+
+- **Input.** Putt 252 degrees at 84%. Then have the browser restart its graphics process, as it does
+  when a graphics driver resets. I sent DevTools' `Browser.crashGpuProcess`, in a Chromium that was
+  started with `--enable-gpu --use-gl=angle --use-angle=swiftshader --enable-unsafe-swiftshader
+  --ignore-gpu-blocklist --enable-gpu-rasterization`. The canvas gets `contextlost`, and then
+  `contextrestored`. Putt 160.4 degrees at 12%, twice.
+- **The right answer** is the sheet as it was, once the browser has given the canvas back. SPEC.md
+  says that the paper browns along the ball's track, and that the whole sheet warms when it drops.
+- **What it did.** The track, the ink, the tee and the ball vanish, and so do the key's pictures.
+  The page says nothing. Aiming reads "Power 12%" with no line, and each unseen putt costs a stroke.
+  When the ball drops, the sheet is still blank, but for a blue bar wherever a wall was charted.
+  A reload or a change of the window's size brings the sheet back, with those strokes counted.
+- **How often** a real device does this, I couldn't measure.
+
+### Small bug: one Undo takes two lines, and the finished one can't be got back
+
+- **Input.** Press W, Right, Space, Right four times, and Space, which finishes a line. Press Down,
+  Space, and Left four times, so that a second line is under way. Press Ctrl+Z once.
+- **The right answer** is that just the second line goes. The help calls that key "Undo a mark", and
+  the second line is the last mark on the sheet.
+- **What it did.** Both lines go, from the sheet and from the save, and there's no Redo. Ctrl+Z
+  during a mouse drag does the same. A test in keys.tests expects Undo to take the last finished line
+  while the eraser is down and has rubbed nothing, which is a different case.
+
+### For the owner
+
+- **Should a pinch cost a stroke?** On a screen 375 pixels wide, put two fingers on the sheet and
+  spread them, each by 57 pixels, as if to zoom in on a sliver. Nothing zooms. The first finger aims
+  at 46%, and lifting it putts, which can't be undone. Ignoring the second finger is deliberate and
+  tested, but it could call off the putt instead, as Escape does.
+- **Should turning the phone call off a putt?** Aim 180 degrees at 20% by finger at 375 by 667. Turn
+  the screen to 667 by 375, move the finger one pixel, and let go. The putt is 283.8 degrees at 100%.
+  This was an emulated phone, and a real one may cancel the touch.
+- **The aim's line can be wrong without crossing blank paper.** In round 877, putt 282 degrees at
+  49%, and aim 107 at 34%. The line's middle is on browned paper all the way, to an open ring at
+  (29.3, 107.6). The ball's side clips a hidden wall, and it stops at (43.2, 102.2). That follows
+  README.md's rule, but the new look that the review below suggests wouldn't warn of it, unless it
+  went by the ball's whole width. Of 287,180 such lines on 2,500 first sheets, 0.4% ended over 1 mm
+  out. None of the 5,473 filled rings among them did.
+
+### What was tried, with nothing else found
+
+- **Saves from earlier versions,** made by playing the builds of 989e0c9, ca18802, 90de416 and
+  4a0d0e0. Each opened with its strokes, marks and card. An old tab that was left open, and then
+  putted, never damaged the newer save.
+- **A whole round** in the page, then its totals, reopening it, "Play another round", Back and Forward.
+- **Focus and repeats:** the keys after Undo, "Next sheet" and the help, a double click and a double
+  tap on "Next sheet", a second finger on a button, opening the help during a pull, and forced colors.
+- **Limits:** a sheet of 150 putts opened in under 2 s, and with no GPU a move of the aim took 140 ms.
+  Undo stops after 100 steps, which README.md doesn't say.
+- Not tried: a real phone, a real GPU, or any browser but Chromium.
+
 ## 2027-01-08, of commit 3927057
 
 There's one small bug, and one gap for the owner to decide. Each case starts afresh on the round's
