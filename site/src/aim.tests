@@ -1,15 +1,12 @@
 import math { tau }
 import test_tabs { BrowserTab, css, wait }
-import ./player { count_green, is_green, opening, pull_back, pulled_to, strokes, tap }
+import ./player { count_green, is_green, opening, pull_back, pulled_to, spot, strokes, tap }
 import ./rules/paper { Point }
 import ./rules/rolling { Shot }
 import ./rules/samples { at, saved_at }
 import ./rules/vector { Vector }
 
 with test_tabs
-
-// A place that's given in millimeters from the top left corner.
-fn spot(x: F64, y: F64) -> Point { (Vector { x, y } * F64(paper.millimeter)).point() }
 
 fn after(putts: [Shot]) -> BrowserTab { player.resume(saved_at(1, :note, putts)) }
 

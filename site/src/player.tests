@@ -1,6 +1,6 @@
 // A player's hands and eyes, for page tests. Places are in the paper's units.
 import json
-import test_tabs { BoundingBox, BrowserTab, TestColor, becomes_true, css, open_blank_tab, open_tab }
+import test_tabs { BoundingBox, BrowserTab, TestColor, becomes_true, css, open_blank_tab, open_tab, wait }
 import ./rules/caddie
 import ./rules/course { Course }
 import ./rules/designer
@@ -20,6 +20,13 @@ pub const middle = Vector { x: 6000.0, y: 4000.0 }
 pub fn begin() -> BrowserTab {
   tab = open_tab("/?round=1")
   tab.set_frame_rate(4)
+  tab
+}
+
+pub fn begin_on_phone() -> BrowserTab {
+  tab = begin()
+  tab.resize(375, 667, pixel_ratio: 2.0)
+  wait(1s)
   tab
 }
 
@@ -47,6 +54,16 @@ fn in_box(box: BoundingBox, place: Vector) -> (F64, F64) {
 pub fn point_at(tab: BrowserTab, place: Vector) {
   (x, y) = on_screen(tab, place)
   tab.point_at(css("#sheet"), x, y)
+}
+
+pub fn touch(tab: BrowserTab, place: Vector, finger: Int = 1) {
+  (x, y) = on_screen(tab, place)
+  tab.finger_down(css("#sheet"), x, y, finger: finger)
+}
+
+pub fn slide(tab: BrowserTab, place: Vector, finger: Int = 1) {
+  (x, y) = on_screen(tab, place)
+  tab.finger_move(css("#sheet"), x, y, finger: finger)
 }
 
 pub fn color_at(tab: BrowserTab, place: Point) -> TestColor {
@@ -107,6 +124,11 @@ pub fn pulled_to(shot: Shot) -> Vector {
   middle - shot.direction() * (200.0 + 28.0 * F64(shot.power))
 }
 
+pub fn pull_by_finger(tab: BrowserTab, shot: Shot) {
+  touch(tab, middle)
+  slide(tab, pulled_to(shot))
+}
+
 pub fn wait_for_ball(tab: BrowserTab) {
   expect becomes_true(20s, () => not advice(tab).ends_with("…"))
 }
@@ -142,6 +164,7 @@ pub fn hold(tab: BrowserTab, tool: Str, path: [Vector]) {
 
 // A place that's given in millimeters from the top left corner.
 pub fn mm(across: Int, down: Int) -> Vector { Vector { x: F64(40 * across), y: F64(40 * down) } }
+pub fn spot(x: F64, y: F64) -> Point { (Vector { x, y } * F64(paper.millimeter)).point() }
 
 // On the first sheet, the opening doesn't show the hole. One tap then does, and a second drops.
 pub const opening = Shot { bearing: 2520, power: 84 }
@@ -155,6 +178,8 @@ pub fn play(tab: BrowserTab, shots: [Shot]) {
 pub fn saved_in(tab: BrowserTab) -> SavedRound {
   json.decode<Shelf>(tab.stored(:local, "rounds") else panic("nothing is saved")).rounds[0]
 }
+
+pub fn has_saved(tab: BrowserTab) -> Bool { tab.stored(:local, "rounds") is not none }
 
 // Walls, slopes, sand, the hole and the Chart.
 pub fn findings(tab: BrowserTab) -> List<Text> { tab.texts(css("#findings dd")) }
