@@ -37,6 +37,11 @@ Chromium.
 - **By keyboard,** the arrows aim or move the pencil, and Space putts or draws. The page's help has
   the rest.
 
+**A drag that's called off** adds no stroke and changes no mark, with any tool.
+- Escape calls one off, and so does picking up another tool.
+- A second finger on the sheet calls off the first finger's drag, and nothing new starts by finger
+  until every finger has left the sheet. A finger doesn't disturb a drag by mouse or pen.
+
 The address names the round, so a friend who opens it gets the same six sheets. The browser keeps
 the last twelve rounds that you played, finished or not, and a reload doesn't take back a putt. If
 the browser won't save, the page says so, and the game lasts only until the next reload.

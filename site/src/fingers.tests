@@ -47,3 +47,28 @@ test "a second finger takes the aim away, and nothing starts until both have lef
   for finger in [1, 2] { tab.finger_up(finger: finger) }
   expect strokes(tab) == "0"
 }
+
+test "a finger that rests beside the sheet is no second finger" {
+  tab = player.begin_on_phone()
+  tab.finger_down(css("h1"), 10.0, 10.0, finger: 2)
+  for _ in 0..2 {
+    player.pull_by_finger(tab, gentle)
+    tab.finger_up()
+    player.wait_for_ball(tab)
+  }
+
+  expect strokes(tab) == "2"
+}
+
+test "a finger that stays while the sheet is replaced still counts, but only until it lifts" {
+  tab = player.begin()
+  player.touch(tab, mm(50, 50), finger: 2)
+  player.slide(tab, mm(150, -10), finger: 2)
+  tab.press_in("New round", "enter")
+  player.pull_by_finger(tab, gentle)
+  for finger in [1, 2] { tab.finger_up(finger: finger) }
+  expect not tab.is_visible("Round no. 1") and strokes(tab) == "0"
+  player.pull_by_finger(tab, gentle)
+  tab.finger_up()
+  expect strokes(tab) == "1"
+}

@@ -1,5 +1,6 @@
 // The tool that the player holds, and the gesture that they're making with it. Nothing reaches the
 // game until a gesture is finished, so one that's interrupted leaves no trace.
+import browser
 import ./game
 import ./rules/paper { Point }
 import ./rules/pencil { Mark, Subject }
@@ -37,6 +38,9 @@ pub var refused: Subject? = none
 
 // Only the pointer that began a gesture can move it or end it.
 var pointer: Int? = none
+
+// The fingers that are on the sheet, whether or not they're doing anything.
+var fingers = Set<Int>()
 
 // Where the pencil is, while the keys are moving it.
 pub var nib: Point? = none
@@ -139,7 +143,25 @@ fn place_of(event: PointerEvent) -> Vector {
   Vector { x: x * F64(paper.width), y: y * F64(paper.height) }
 }
 
+// Each finger that lands calls off another's drag.
+fn land_finger(event: PointerEvent) {
+  if @pointer is some(id) and @fingers.has(id) { abandon() }
+
+  // A finger's lifting goes unheard if its sheet has been replaced. The browser knows when there's
+  // no other finger on the screen.
+  if browser.event_of(event.handle)?.as<browser.PointerEvent>()?.is_primary else false {
+    @fingers.clear()
+  }
+
+  @fingers.add(event.id)
+}
+
 pub fn press(event: PointerEvent) {
+  if event.touch {
+    land_finger(event)
+    if @fingers.size > 1 { return }
+  }
+
   if event.button != 0 or @pointer is not none or not game.is_players_turn { return }
   @pointer = event.id
   @nib = none
@@ -155,10 +177,12 @@ pub fn move(event: PointerEvent) {
 }
 
 pub fn release(event: PointerEvent) {
+  @fingers.swap_remove(event.id)
   if @pointer == event.id { finish() }
 }
 
 pub fn interrupt(event: PointerEvent) {
+  @fingers.swap_remove(event.id)
   if @pointer == event.id { abandon() }
 }
 

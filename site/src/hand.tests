@@ -38,16 +38,15 @@ test "a rolling ball can't be struck" {
   expect strokes(tab) == "1"
 }
 
-test "a second finger neither steers nor strikes, and an interrupted touch is no putt" {
+test "an interrupted touch is no putt, and doesn't get in the way of the next" {
   tab = player.begin()
   tab.finger_down(css("#sheet"), 300.0, 300.0)
   tab.finger_move(css("#sheet"), 700.0, 300.0)
-  tab.finger_down(css("#sheet"), 100.0, 100.0, finger: 2)
-  tab.finger_move(css("#sheet"), 320.0, 320.0, finger: 2)
-  tab.finger_up(finger: 2)
   expect player.advice(tab) == "Power 100%" and strokes(tab) == "0"
   tab.cancel_touch()
   expect player.advice(tab).starts_with("Drag back") and strokes(tab) == "0"
+  player.pull_by_finger(tab, gentle)
+  expect player.advice(tab) == "Power 20%"
 }
 
 test "each pencil tool leaves a mark, costs nothing and reveals nothing" {
