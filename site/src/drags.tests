@@ -1,6 +1,7 @@
-// A plain model says which drags count, while fingers and the mouse come and go at random.
+// A plain model says which drags count, while fingers and the mouse come and go at random, and
+// things happen to the sheet.
 import random
-import test_tabs { BrowserTab }
+import test_tabs { BrowserTab, css, wait }
 import ./hand { Tool }
 import ./player { mm }
 import ./rules/round { SavedRound }
@@ -12,7 +13,10 @@ with test_tabs
 type Pointer = mouse | finger(number: Int)
 
 const pointers: List<Pointer> = [:mouse, :finger(1), :finger(2), :finger(3)]
-const step_count = 40
+const step_count = 48
+
+// The sheet is on end in the first three. Some differ only in the room that's left round it.
+const windows = [(375, 750), (375, 800), (360, 600), (667, 375), (667, 380), (1000, 700)]
 
 // Each step has a place of its own, with a line to erase. So any drag that counts changes the save.
 fn place_for(step: Int) -> Vector { mm(20 + 30 * (step % 8), 20 + 30 * (step / 8)) }
@@ -24,7 +28,7 @@ fn open_with(tool: Tool) -> BrowserTab {
 
   tab = player.resume(SavedRound { ..saved_at(1, :note, []), marks })
   tab.resize(375, 667)
-  test_tabs.wait(1s)
+  wait(1s)
   tab.click(tool.label)
   tab
 }
@@ -43,6 +47,20 @@ fn drag_from(tab: BrowserTab, pointer: Pointer, place: Vector) {
 fn lift(tab: BrowserTab, pointer: Pointer) {
   if pointer is :finger(number) { tab.finger_up(finger: number) } else { tab.pointer_up() }
   player.wait_for_ball(tab)
+}
+
+// Returns whether the sheet changed size, as it does if it turns.
+fn resize(tab: BrowserTab, window: (Int, Int)) -> Bool {
+  before = whole_pixels(tab)
+  tab.resize(window.0, window.1)
+  wait(1s)
+  whole_pixels(tab) != before
+}
+
+// The layout's rounding can differ by a 64th of a pixel, where the sheet is no bigger.
+fn whole_pixels(tab: BrowserTab) -> (F64, F64) {
+  box = tab.bounding_box(css("#sheet"))
+  (box.width.round(), box.height.round())
 }
 
 // `dragging` is the pointer whose drag will count if it's let go now.
@@ -75,7 +93,9 @@ test "with any tool, the save changes just when a drag is let go that nothing ha
     pool = if model.down.is_empty() or rng.chance(0.6) { pointers } else { model.down }
     pointer = pool[rng.below(pool.size)]
     var counts = false
-    if model.down.has(pointer) {
+    if rng.chance(0.15) {
+      if resize(tab, windows[rng.below(windows.size)]) { model.dragging = none }
+    } else if model.down.has(pointer) {
       lift(tab, pointer)
       counts = model.lift(pointer)
     } else {
