@@ -41,6 +41,8 @@ Chromium.
 - Escape calls one off, and so does picking up another tool.
 - A second finger on the sheet calls off the first finger's drag, and nothing new starts by finger
   until every finger has left the sheet. A finger doesn't disturb a drag by mouse or pen.
+- A drag is called off if the phone turns, or the sheet changes size. An aim or a line that's made by
+  keys carries on.
 
 The address names the round, so a friend who opens it gets the same six sheets. The browser keeps
 the last twelve rounds that you played, finished or not, and a reload doesn't take back a putt. If

@@ -117,6 +117,12 @@ h1 em {
 .invitation p { margin: 0; }
 .invitation p + p { color: #27456b; font-style: italic; }
 
+/* Here the sheet has the height that the advice leaves. If a wide font made that wrap, then aiming
+   would change the sheet's size, and call itself off. */
+@media (width > 56rem) and (height > 30rem) and (orientation: landscape) {
+  #advice:not(.verdict) { white-space: nowrap; }
+}
+
 @media (max-width: 56rem), (orientation: portrait) {
   .desk {
     grid-template:

@@ -136,6 +136,11 @@ pub fn abandon() {
   @pointer = none
 }
 
+// A gesture that's made by keys carries on.
+pub fn call_off_drag() {
+  if @pointer is not none { abandon() }
+}
+
 // Where the pointer is, in the paper's units. During a drag that may be off the paper.
 fn place_of(event: PointerEvent) -> Vector {
   (across, down) = (event.x / event.width, event.y / event.height)
@@ -237,6 +242,14 @@ task abandon_on_blur {
   loop {
     await Window.wait_for(["blur"])
     abandon()
+  }
+}
+
+// A half turn of the phone leaves the sheet's size as it was, but not the spot that's under the finger.
+task call_off_on_turning {
+  loop {
+    await Window.wait_for(["orientationchange"])
+    call_off_drag()
   }
 }
 

@@ -21,10 +21,24 @@ pub view SheetOfPaper() {
   var frame = Frame { width: 0, height: 0 }
   var layers: Browning? = none
 
-  fn measure(canvas: HTMLCanvasElement) {
+  fn watch(canvas: HTMLCanvasElement) {
     @screen = canvas.get_context("2d")
-    @frame = frame_for(canvas)
-    ResizeObserver(_ => @frame = frame_for(canvas)).observe(canvas)
+    measure()
+    ResizeObserver(_ => measure()).observe(canvas)
+  }
+
+  // At a new size, a pointer that hasn't moved is somewhere else on the paper.
+  fn measure() {
+    pen = @screen else return
+    measured = frame_for(pen.canvas)
+    if measured != @frame { hand.call_off_drag() }
+    @frame = measured
+  }
+
+  // The observer hears of a change only at the next frame, and a release may come before that.
+  fn release(event: PointerEvent) {
+    measure()
+    hand.release(event)
   }
 
   task repaint {
@@ -47,10 +61,10 @@ pub view SheetOfPaper() {
     aria-label="The sheet of paper"
     tabindex="0"
     on.keydown={press_key(event)}
-    on.mount={measure(element)}
+    on.mount={watch(element)}
     on.pointerdown={hand.press(event)}
     on.pointermove={hand.move(event)}
-    on.pointerup={hand.release(event)}
+    on.pointerup={release(event)}
     on.pointercancel={hand.interrupt(event)}
     on.contextmenu.prevent={hand.right_click(event)}
   ></canvas>

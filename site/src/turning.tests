@@ -2,6 +2,7 @@
 import test_tabs { BrowserTab, css, wait }
 import ./player { advice, has_saved, mm, strokes }
 import ./rules/rolling { Shot }
+import ./rules/samples { saved_at }
 
 with test_tabs
 
@@ -29,6 +30,14 @@ test "turning the phone calls off a putt or a line by finger" {
   expect strokes(tab) == "0" and not has_saved(tab)
 }
 
+test "a half turn calls off a drag too, though the sheet keeps its size" {
+  tab = player.begin_on_phone()
+  player.pull_by_finger(tab, gentle)
+  tab.fire_event(css("#sheet"), "orientationchange")
+  tab.finger_up()
+  expect strokes(tab) == "0"
+}
+
 test "an aim by keys carries on when the phone turns" {
   tab = player.begin_on_phone()
   tab.press("up")
@@ -46,4 +55,20 @@ test "a line by keys carries on when the phone turns" {
   for key in ["right", "right", "space"] { tab.press(key) }
   expect player.saved_in(tab).marks.map(it => (it.start(), it.end()))
     == [(mm(150, 100).point(), mm(165, 100).point())]
+}
+
+// After the first putt the advice is at its longest, and "Power 20%" takes its place.
+test "aiming doesn't change the sheet's size, and so call itself off" {
+  set_time_limit(120s)
+  tab = player.resume(saved_at(1, :note, [gentle]))
+  for (width, height) in [(320, 568), (375, 667), (667, 375), (820, 1180), (897, 481), (897, 700)] {
+    tab.resize(width, height)
+    wait(1s)
+    expect advice(tab).starts_with("Putt again")
+    player.pull_back(tab, gentle)
+    wait(1s)
+    expect advice(tab).starts_with("Power")
+    tab.press("escape")
+    tab.pointer_up()
+  }
 }
