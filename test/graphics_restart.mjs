@@ -73,7 +73,7 @@ const ballStopped = () => until("the ball stops", async () => !(await text("advi
 
 // A digest of each canvas in the page. It reads copies, since reading a canvas takes it off the GPU.
 const pictures = () => ask(async () => {
-  await new Promise(requestAnimationFrame);
+  for (let i = 0; i < 2; i++) await new Promise(requestAnimationFrame);
   return [...document.querySelectorAll("canvas")].map(canvas => {
     const pen = new OffscreenCanvas(canvas.width, canvas.height).getContext("2d", { willReadFrequently: true });
     pen.drawImage(canvas, 0, 0);
@@ -84,8 +84,13 @@ const pictures = () => ask(async () => {
 const comesBack = expected =>
   until("every canvas is as it should be", async () => `${await pictures()}` == `${expected}`);
 
-async function open(round) {
-  await send("Page.navigate", { url: `http://127.0.0.1:${server.address().port}/?round=${round}` });
+// Opens round 1 after these putts, or else as it was left.
+async function open(shots) {
+  const site = `http://127.0.0.1:${server.address().port}`;
+  await send("Page.navigate", { url: `${site}/icon.svg` });
+  const rounds = [{ number: 1, earlier: [], shots, marks: [] }];
+  if (shots) await ask(save => localStorage.setItem("rounds", save), JSON.stringify({ rounds }));
+  await send("Page.navigate", { url: `${site}/?round=1` });
   await until("the sheet is drawn", async () => await text("strokes") && (await pictures())[0] != 0);
 }
 
@@ -126,7 +131,7 @@ async function crash() {
   await ask(async () => void await window.lost);
 }
 
-await open(1);
+await open([]);
 await press("w");
 await (await hold([50, 50], [100, 50]))();
 await press("p");
@@ -144,8 +149,61 @@ await putt(160.4, 12);
 await putt(160.4, 12);
 assert.equal(await text("strokes"), "3");
 const holed = await pictures();
-await open(1);
+await open();
 assert.deepEqual(holed, await pictures(), "the whole course shows, as it does after a reload");
+
+// Each of these starts from a saved round, and calls `interrupt` at some point.
+const [opening, tap] = [{ bearing: 2520, power: 84 }, { bearing: 1604, power: 12 }];
+const situations = {
+  async "the ball is rolling"(interrupt) {
+    await open([]);
+    await (await pull(252, 84))();
+    await interrupt();
+  },
+  async "the sheet is warming"(interrupt) {
+    await open([opening, tap]);
+    await (await pull(160.4, 12))();
+    await until("the ball drops", async () => !(await text("advice")).startsWith("The paper browns"));
+    await interrupt();
+  },
+  async "the ball is holed"(interrupt) {
+    await open([opening, tap, tap]);
+    await interrupt();
+  },
+  async "the next sheet is opened meanwhile"(interrupt) {
+    await open([opening, tap, tap]);
+    await interrupt();
+    await ask(() => document.querySelector("footer button").click());
+  },
+  async "the sheet changes size meanwhile"(interrupt) {
+    await open([opening]);
+    await interrupt();
+    await ask(() => void (document.querySelector("main").style.width = "800px"));
+  },
+  // A canvas that's read often leaves the GPU. Aiming then has it painted from its layers.
+  async "only the layers off the screen are on the GPU"(interrupt) {
+    await open([opening]);
+    await ask(() => {
+      for (let i = 0; i < 10; i++) document.getElementById("sheet").getContext("2d").getImageData(0, 0, 1, 1);
+    });
+    await interrupt();
+    await until("an aim shows", async () => {
+      await press("ArrowUp");
+      return (await text("advice")).startsWith("Power");
+    });
+    await press("Escape");
+  },
+};
+
+for (const [name, play] of Object.entries(situations)) {
+  console.log(`Every canvas ends up as it would with no crash, when ${name}.`);
+  await play(() => {});
+  await ballStopped();
+  const expected = await pictures();
+  await play(crash);
+  await ballStopped();
+  await comesBack(expected);
+}
 
 await call("Browser.close");
 await once(chromium, "exit");

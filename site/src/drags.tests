@@ -64,12 +64,12 @@ fn whole_pixels(tab: BrowserTab) -> (F64, F64) {
 }
 
 // `dragging` is the pointer whose drag will count if it's let go now.
-type Model { down: List<Pointer> = [], dragging: Pointer? = none }
+type Model { down: List<Pointer> = [], dragging: Pointer? = none, is_gone: Bool = false }
 
 fn Model.land(edit self, pointer: Pointer) {
   is_second_finger = pointer != :mouse and @down.any(it => it != :mouse)
   if is_second_finger and @dragging != some(:mouse) { @dragging = none }
-  if not is_second_finger and @dragging is none { @dragging = pointer }
+  if not is_second_finger and not @is_gone and @dragging is none { @dragging = pointer }
   @down.push(pointer)
 }
 
@@ -95,6 +95,10 @@ test "with any tool, the save changes just when a drag is let go that nothing ha
     var counts = false
     if rng.chance(0.15) {
       if resize(tab, windows[rng.below(windows.size)]) { model.dragging = none }
+    } else if rng.chance(if model.is_gone { 0.3 } else { 0.08 }) {
+      tab.fire_event(css("#sheet"), if model.is_gone { "contextrestored" } else { "contextlost" })
+      model.is_gone = not model.is_gone
+      model.dragging = none
     } else if model.down.has(pointer) {
       lift(tab, pointer)
       counts = model.lift(pointer)

@@ -245,7 +245,8 @@ task abandon_on_blur {
   }
 }
 
-// A half turn of the phone leaves the sheet's size as it was, but not the spot that's under the finger.
+// A half turn of the phone leaves the sheet's size as it was, but not the spot that's under the
+// finger.
 task call_off_on_turning {
   loop {
     await Window.wait_for(["orientationchange"])

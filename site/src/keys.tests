@@ -80,3 +80,19 @@ test "D picks up the Sand pencil" {
   expect tab.attribute("Sand", "aria-pressed") == "true"
   expect player.saved_in(tab).marks.map(it => it.subject) == [:sand]
 }
+
+test "while the sheet is gone the keys neither putt nor draw, and afterwards they carry on" {
+  set_time_limit(120s)
+  (tool, begun) =
+    each(("p", List<Text>()), ("p", ["up"]), ("h", ["up"]), ("w", ["up", "space", "up"]))
+  tab = player.begin()
+  for key in [tool] + begun { tab.press(key) }
+  before = player.advice(tab)
+  tab.fire_event(css("#sheet"), "contextlost")
+  for key in ["up", "space", "up", "space"] { tab.press(key) }
+  tab.fire_event(css("#sheet"), "contextrestored")
+  expect not player.has_saved(tab) and player.advice(tab) == before
+  if begun.is_empty() { tab.press("up") }
+  tab.press("space")
+  expect player.has_saved(tab)
+}

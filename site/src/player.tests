@@ -1,6 +1,8 @@
 // A player's hands and eyes, for page tests. Places are in the paper's units.
 import json
-import test_tabs { BoundingBox, BrowserTab, TestColor, becomes_true, css, open_blank_tab, open_tab, wait }
+import test_tabs {
+  BoundingBox, BrowserTab, TestColor, becomes_true, css, open_blank_tab, open_tab, wait,
+}
 import ./rules/caddie
 import ./rules/course { Course }
 import ./rules/designer
