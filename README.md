@@ -43,6 +43,9 @@ Chromium.
   until every finger has left the sheet. A finger doesn't disturb a drag by mouse or pen.
 - A drag is called off if the phone turns, or the sheet changes size. An aim or a line that's made by
   keys carries on.
+- A drag is called off if the sheet goes, as it does when the browser's graphics restart. Nothing
+  putts, draws or erases until it's back, and an aim or a line that's made by keys waits. The sheet
+  and the key come back by themselves.
 
 The address names the round, so a friend who opens it gets the same six sheets. The browser keeps
 the last twelve rounds that you played, finished or not, and a reload doesn't take back a putt. If

@@ -48,6 +48,10 @@ pub var nib: Point? = none
 // Whether the sheet lies a quarter turn clockwise on the screen.
 var is_turned = false
 
+// Nothing putts or draws on a sheet that the browser can't show.
+var is_sheet_gone = false
+live can_play = game.is_players_turn and not @is_sheet_gone
+
 pub live aim: Shot? = match @gesture {
   some(:pulling(anchor, held)) => pulled_back(anchor - held)
   some(:aiming_by_keys(shot)) => shot
@@ -75,7 +79,15 @@ pub fn undo() {
   game.undo_mark()
 }
 
-pub fn face_sheet(is_on_end: Bool) { @is_turned = is_on_end }
+pub fn face_sheet(is_on_end: Bool) {
+  @is_turned = is_on_end
+  @is_sheet_gone = false
+}
+
+pub fn lose_sheet() {
+  call_off_drag()
+  @is_sheet_gone = true
+}
 
 fn begin(place: Vector) {
   @refused = if @tool == :hole { pencil.cross(game.baked)?.subject } else { none }
@@ -167,7 +179,7 @@ pub fn press(event: PointerEvent) {
     if @fingers.size > 1 { return }
   }
 
-  if event.button != 0 or @pointer is not none or not game.is_players_turn { return }
+  if event.button != 0 or @pointer is not none or not @can_play { return }
   @pointer = event.id
   @nib = none
 
@@ -199,7 +211,7 @@ pub fn right_click(event: PointerEvent) {
 
 // An arrow key. Its first press only shows the aim or the nib.
 pub fn steer(right: Int, down: Int, is_fine: Bool) {
-  if @pointer is not none or not game.is_players_turn { return }
+  if @pointer is not none or not @can_play { return }
   notches = if is_fine { 1 } else { 5 }
   if @tool == :putter {
     steer_putter(right * (if is_fine { 5 } else { 50 }), -down * notches)
@@ -230,7 +242,7 @@ fn steer_nib(on_screen: Vector) {
 
 // Space strikes the ball, or puts the pencil down, or lifts it.
 pub fn press_space(event: KeyEvent) {
-  if event.repeat or @pointer is not none or not game.is_players_turn { return }
+  if event.repeat or @pointer is not none or not @can_play { return }
   if @gesture is not none { return finish() }
   place = @nib else return
   begin(Vector.of(place))

@@ -28,13 +28,19 @@ pub view Legend() {
             width={sample_pixels}
             height={sample_pixels}
             aria-hidden="true"
-            on.mount={paint(element, sample)}
+            on.mount={keep_painted(element, sample)}
           ></canvas>
           <span><strong>{sample.title}</strong> " {sample.meaning}"</span>
         </li>
       }
     </ul>
   </section>
+}
+
+// A restart of the browser's graphics wipes the canvas, and resets its pen.
+fn keep_painted(canvas: HTMLCanvasElement, sample: Sample) {
+  paint(canvas, sample)
+  canvas.on_contextrestored(_ => paint(canvas, sample))
 }
 
 fn paint(canvas: HTMLCanvasElement, sample: Sample) {

@@ -19,12 +19,27 @@ const sinking_share = 0.16
 pub view SheetOfPaper() {
   var screen: Pen? = none
   var frame = Frame { width: 0, height: 0 }
-  var layers: Browning? = none
+  var layers = Browning()
+  var needs_fitting = true
+
+  // A restart of the browser's graphics takes canvases away, and gives them back one by one, wiped.
+  // It may take the layers and not the screen.
+  var lost_canvases = Set<Int>()
 
   fn watch(canvas: HTMLCanvasElement) {
     @screen = canvas.get_context("2d")
     measure()
     ResizeObserver(_ => measure()).observe(canvas)
+    for i, watched in [canvas] + @layers.layers().map(it => it.canvas) {
+      watched.on_contextlost(_ => lose_canvas(i))
+      watched.on_contextrestored(_ => { @lost_canvases.swap_remove(i) })
+    }
+  }
+
+  fn lose_canvas(which: Int) {
+    @lost_canvases.add(which)
+    @needs_fitting = true
+    hand.lose_sheet()
   }
 
   // At a new size, a pointer that hasn't moved is somewhere else on the paper.
@@ -35,24 +50,26 @@ pub view SheetOfPaper() {
     @frame = measured
   }
 
-  // The observer hears of a change only at the next frame, and a release may come before that.
+  // A release can come before the news that the sheet has changed size, or gone.
   fn release(event: PointerEvent) {
     measure()
+    if @screen is some(pen) and drawing.is_lost(pen) { hand.call_off_drag() }
     hand.release(event)
   }
 
   task repaint {
-    run while @frame.width > 0 and @frame.height > 0
+    run while @frame.width > 0 and @frame.height > 0 and @lost_canvases.is_empty()
     restart on @frame, game.phase, game.hole.marks, game.baked, hand.gesture, hand.nib
 
     pen = @screen else return
-    if @layers is none or drawing.frame_of(pen) != @frame {
+    if @needs_fitting or drawing.frame_of(pen) != @frame {
       drawing.fit(pen, @frame)
       hand.face_sheet(@frame.is_turned())
-      @layers = Browning(game.hole.course.plan, @frame)
+      @layers.start(game.hole.course.plan, @frame)
+      @needs_fitting = false
     }
 
-    if edit @layers is some(sheet) { paint(pen, edit sheet) }
+    paint(pen, edit @layers)
   }
 
   <canvas

@@ -15,12 +15,20 @@ const scorch_stops = warmth.fading.map(((at, share)) => (at, "rgb(0 0 0 / {share
 // The mask has the heat of `rolls_done` whole putts, and `ticks_done` of the next.
 pub type Browning { blank: Pen, inked: Pen, mask: Pen, rolls_done: Int = 0, ticks_done: Int = 0 }
 
-pub fn Browning.new(plan: Layout, frame: Frame) -> Browning {
-  (blank, inked) = (drawing.new_layer(frame), drawing.new_layer(frame))
-  texture.draw(blank, texture.cream)
-  texture.draw(inked, texture.toast)
-  ink.draw(inked, plan)
-  Browning { blank, inked, mask: drawing.new_layer(frame) }
+pub fn Browning.new() -> Browning {
+  Browning { blank: drawing.new_layer(), inked: drawing.new_layer(), mask: drawing.new_layer() }
+}
+
+pub fn Browning.layers(self) -> List<Pen> { [@blank, @inked, @mask] }
+
+// Draws the course at this size, with no heat yet.
+pub fn Browning.start(edit self, plan: Layout, frame: Frame) {
+  for layer in @layers() { drawing.fit(layer, frame) }
+  texture.draw(@blank, texture.cream)
+  texture.draw(@inked, texture.toast)
+  ink.draw(@inked, plan)
+  @rolls_done = 0
+  @ticks_done = 0
 }
 
 // Adds the heat of these putts. If the last is still rolling, `tick` is how far it has got.

@@ -14,7 +14,8 @@ const blue = "#5590cc"
 const margin = 90.0
 
 pub fn draw(pen: Pen, game: Play) {
-  tint = drawing.new_layer(drawing.frame_of(pen))
+  tint = drawing.new_layer()
+  drawing.fit(tint, drawing.frame_of(pen))
   for spot in judging.charted(game, :slope) + judging.charted(game, :sand) {
     tint_ground(tint, spot)
   }

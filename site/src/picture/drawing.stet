@@ -27,12 +27,13 @@ pub fn fit(pen: Pen, frame: Frame) {
   pen.line_join = :round
 }
 
-// A clear sheet that's off the screen.
-pub fn new_layer(frame: Frame) -> Pen {
-  pen = document.create_element("canvas").get_context("2d") else panic("there's no 2D canvas")
-  fit(pen, frame)
-  pen
+// A canvas that's off the screen, and has yet to be fitted.
+pub fn new_layer() -> Pen {
+  document.create_element("canvas").get_context("2d") else panic("there's no 2D canvas")
 }
+
+// A browser that can't say doesn't lose them.
+pub fn is_lost(pen: Pen) -> Bool { pen.supports("isContextLost") and pen.is_context_lost() }
 
 // Combines a layer of the same size with what the pen has drawn.
 pub fn blend(pen: Pen, layer: Pen, operation: GlobalCompositeOperation) {
