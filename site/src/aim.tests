@@ -91,6 +91,14 @@ test "the ring fills once the pull is enough to drop the ball" {
   expect tab.is_visible("Next sheet") and strokes(tab) == "3"
 }
 
+test "the line runs over a hole that two putts have only just missed" {
+  putts = [Shot { bearing: 2187, power: 66 }, Shot { bearing: 1950, power: 79 }]
+  tab = player.resume(saved_at(3618, :note, putts))
+  pull_back(tab, Shot { bearing: 1589, power: 35 })
+  expect shape_at(tab, spot(3.0, 35.4)) == :arrowhead
+  expect count_green(tab, spot(31.0, 24.5), spot(19.0, 29.2)) < 17
+}
+
 test "the keys show the line too" {
   tab = after([])
 
