@@ -9,6 +9,9 @@ import ./warmth { reaches }
 // Whether a mark is baked in at one of its points. What was drawn on browned paper, or once its
 // answer was showing, was never a guess.
 pub fn is_baked(rolls: [Roll], hole: Point, mark: Mark, place: Point) -> Bool {
+  // No cross is set while the hole is hidden.
+  claim if result and mark.subject == :hole { warmth.is_any_of_hole_browned(rolls, hole) }
+
   if mark.strokes_seen >= rolls.size { return false }
   seen = rolls[..mark.strokes_seen]
   match mark.subject {

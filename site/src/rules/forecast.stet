@@ -21,7 +21,7 @@ pub fn foresee(plan: Layout, rolls: [Roll], start: Point, shot: Shot) -> Forecas
   // A filled ring is always in the hole, and never points out one that's hidden.
   claim if result.ending == :drop {
     result.end().is_within(hole_radius, plan.hole)
-      and reaches(rolls, plan.hole, margin: hole_radius)
+      and warmth.is_any_of_hole_browned(rolls, plan.hole)
   }
 
   has_hole_shown = reaches(rolls, plan.hole, margin: hole_radius)

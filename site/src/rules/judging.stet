@@ -198,6 +198,13 @@ fn nearest_point(spots: Int, spots_a_point: Int) -> Int {
 }
 
 pub fn judge_hole(game: Play) -> Finding {
+  // A cross on blank paper is measured, if the hole was still hidden when it was placed.
+  claim if pencil.cross(game.marks) is some(cross) {
+    result is :missed_by(_)
+      or is_traced(game, cross, cross.start())
+      or warmth.is_any_of_hole_browned(game.rolls[..cross.strokes_seen], game.course.plan.hole)
+  }
+
   hole = game.course.plan.hole
   guess = pencil.cross(game.marks) else return :not_guessed
   seen = game.rolls[..guess.strokes_seen]

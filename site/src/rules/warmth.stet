@@ -1,5 +1,5 @@
 // Which paper the ball has browned. The picture and the judging of guesses both go by this.
-import ./layout { Disc, ball_radius }
+import ./layout { Disc, ball_radius, hole_radius }
 import ./paper { Length, Point }
 import ./rolling { Roll }
 import ./vector { Vector }
@@ -45,6 +45,10 @@ pub fn reaches(rolls: [Roll], place: Point, margin: Length = 0) -> Bool {
   }
 
   blank is none
+}
+
+pub spec fn is_any_of_hole_browned(rolls: [Roll], hole: Point) -> Bool {
+  any spot: Point { spot.is_within(hole_radius, hole) and reaches(rolls, spot) }
 }
 
 // Put this way, it's plain that paper stays browned whatever the next putt does.
