@@ -51,6 +51,10 @@ The address names the round, so a friend who opens it gets the same six sheets. 
 the last twelve rounds that you played, finished or not, and a reload doesn't take back a putt. If
 the browser won't save, the page says so, and the game lasts only until the next reload.
 
+**The hole has shown** once some one spot of it is browned. Its flag and rings don't count. That one
+rule decides whether a cross is a guess, when it's set, and when the aim's line feels the hole. In a
+saved round the sheet that's showing goes by it too, and earlier sheets keep their scores.
+
 **The line knows only what the heat has shown.** It feels a slope or sand where the paper under the
 ball's center is browned, a wall where the spot that the ball would touch is browned, and the hole
 once any of it has shown. Everywhere else it runs as on bare paper, and it takes no notice of the
@@ -100,8 +104,7 @@ nothing to that total, and has its strokes as its Net.
 
 The proofs are in site/src/rules. They all leave three things to the tests:
 - The page itself: that it passes on what you did, and draws and saves what the rules give it.
-- Which paper counts as browned, and when the hole counts as shown. REVIEWS.md has a case where the
-  hole counts as shown just before any of it can be seen.
+- Which paper counts as browned.
 - That the rules always give an answer, and never crash or hang.
 
 **The course is fixed before the first stroke.**
@@ -121,8 +124,14 @@ The proofs are in site/src/rules. They all leave three things to the tests:
 - Proved: the ball never overlaps a wall or the paper's edge. It moves at most its own radius at each
   step, which is too little to hop a wall.
 
+**The hole counts as shown only when some of it is browned.**
+- Proved: until some spot of the hole is browned, no cross is set, and a cross that's placed on blank
+  paper is measured.
+- Only tested: that it isn't late. A slow model looks all over the hole, and finds its brownest spot
+  under 14.5% for as long as it counts as hidden.
+
 **Only the ball's past tracks reveal the course, and aiming doesn't.**
-- Proved: a filled ring is always in the hole, and appears only once the hole counts as shown.
+- Proved: a filled ring is always in the hole, and appears only once some spot of that is browned.
 - Only tested: that the aim's line gives away nothing else. It's the same on two courses that differ
   only in what's hidden, and a sliver doesn't give away the rest of its wall, slope or sand. One step
   of this is proved: when the line looks up the ground and the walls, it's given none on blank paper.

@@ -12,10 +12,11 @@ fn after(putts: [Shot]) -> BrowserTab { player.resume(saved_at(1, :note, putts))
 
 type Shape = nothing | open_ring | filled_ring | arrowhead | other
 
-// This looks at the center, and half a millimeter inside the rim of a ball that lay there.
-fn shape_at(tab: BrowserTab, center: Point) -> Shape {
+// This looks at the center, and half a millimeter inside the rim of a ball that lay there. It would
+// miss the corners of a slanting arrowhead unless it's told which way that points.
+fn shape_at(tab: BrowserTab, center: Point, degrees: F64 = 0.0) -> Shape {
   rim = List.filled_by(8, i => {
-    (Vector.of(center) + Vector.at_angle(tau * F64(i) / 8.0) * 100.0).point()
+    (Vector.of(center) + Vector.at_angle(tau * (degrees / 360.0 + F64(i) / 8.0)) * 100.0).point()
   })
 
   match (is_green(player.color_at(tab, center)), player.colors_at(tab, rim).count(is_green)) {
@@ -95,7 +96,7 @@ test "the line runs over a hole that two putts have only just missed" {
   putts = [Shot { bearing: 2187, power: 66 }, Shot { bearing: 1950, power: 79 }]
   tab = player.resume(saved_at(3618, :note, putts))
   pull_back(tab, Shot { bearing: 1589, power: 35 })
-  expect shape_at(tab, spot(3.0, 35.4)) == :arrowhead
+  expect shape_at(tab, spot(3.0, 35.4), degrees: 158.9) == :arrowhead
   expect count_green(tab, spot(31.0, 24.5), spot(19.0, 29.2)) < 17
 }
 

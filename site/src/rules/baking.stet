@@ -1,10 +1,9 @@
 // The heat sets the pencil: a guess is baked in once a putt has shown its answer. That follows from
 // the putts and the mark's date, so nothing more has to be saved.
-import ./layout { hole_radius }
 import ./paper { Point }
 import ./pencil { Mark }
 import ./rolling { Roll }
-import ./warmth { reaches }
+import ./warmth { has_hole_shown, reaches }
 
 // Whether a mark is baked in at one of its points. What was drawn on browned paper, or once its
 // answer was showing, was never a guess.
@@ -16,9 +15,8 @@ pub fn is_baked(rolls: [Roll], hole: Point, mark: Mark, place: Point) -> Bool {
   seen = rolls[..mark.strokes_seen]
   match mark.subject {
     :wall | :slope | :sand => reaches(rolls, place) and not reaches(seen, place)
-    :hole => reaches(rolls, hole, margin: hole_radius)
-      and not reaches(seen, hole, margin: hole_radius)
-      and not reaches(seen, place)
+    :hole =>
+      has_hole_shown(rolls, hole) and not has_hole_shown(seen, hole) and not reaches(seen, place)
     :ruled_line => false
   }
 }

@@ -55,7 +55,7 @@ data Dot { line: Int, subject: Subject, place: Point, state: State }
 
 fn answer_shows(game: Play, subject: Subject, place: Point) -> Bool {
   if subject != :hole { return reaches(game.rolls, place) }
-  reaches(game.rolls, game.course.plan.hole, margin: hole_radius)
+  has_hole_shown(game.rolls, game.course.plan.hole)
 }
 
 fn places_of(marks: [Mark]) -> List<(Subject, Point)> {

@@ -24,7 +24,7 @@ pub fn foresee(plan: Layout, rolls: [Roll], start: Point, shot: Shot) -> Forecas
       and warmth.is_any_of_hole_browned(rolls, plan.hole)
   }
 
-  has_hole_shown = reaches(rolls, plan.hole, margin: hole_radius)
+  has_hole_shown = warmth.has_hole_shown(rolls, plan.hole)
   var ball = rolling.strike(start, shot), track: List<Point> = [start]
   for _ in 1..=most_ticks {
     here = track[track.size - 1]

@@ -4,6 +4,7 @@ import ./layout { Disc, Slope }
 import ./rolling { Bearing, Power }
 import ./samples { at, lawn, wall_between }
 import ./wall { Wall }
+import ./warmth { may_reach }
 
 const first_course = designer.design(1, :note)
 
@@ -122,16 +123,16 @@ test "the line is the ball's track until the ball meets something hidden" (trial
 // Another course, which looks just the same wherever these putts have browned the paper. What was
 // wholly hidden is gone, the blank paper is crowded with other things, and the hole has moved.
 fn look_alike(plan: Layout, rolls: [Roll]) -> Layout {
-  blanks = samples.all_over().filter(it => not reaches(rolls, it, margin: 240))
+  blanks = samples.all_over().filter(it => not may_reach(rolls, it, 240))
   var other = Layout {
     tee: plan.tee,
     hole: plan.hole,
     walls: plan.walls.filter(it => is_partly_shown(it, rolls)),
-    slopes: plan.slopes.filter(it => reaches(rolls, it.area.center, margin: it.area.radius + 2)),
-    sand: plan.sand.filter(it => reaches(rolls, it.center, margin: it.radius + 2)),
+    slopes: plan.slopes.filter(it => may_reach(rolls, it.area.center, it.area.radius + 2)),
+    sand: plan.sand.filter(it => may_reach(rolls, it.center, it.radius + 2)),
   }
 
-  if not reaches(rolls, plan.hole, margin: hole_radius) {
+  if not warmth.has_hole_shown(rolls, plan.hole) {
     lie = rolls.last()?.end() else plan.tee
     other.hole =
       blanks.min_by(it => Vector.between(lie, it).length().to_int_clamped()) else plan.hole
@@ -154,7 +155,7 @@ fn look_alike(plan: Layout, rolls: [Roll]) -> Layout {
 fn is_partly_shown(barrier: Wall, rolls: [Roll]) -> Bool {
   not (101).all_below(i => {
     place = Vector.of(barrier.from).toward(Vector.of(barrier.to), F64(i) / 100.0).point()
-    not reaches(rolls, place, margin: barrier.radius + 80)
+    not may_reach(rolls, place, barrier.radius + 80)
   })
 }
 

@@ -1,6 +1,6 @@
 // How much the pencil guesses found. Tracing over what already showed isn't guessing, so it counts
 // neither for nor against the player.
-import ./layout { Disc, Layout, hole_radius }
+import ./layout { Disc, Layout }
 import ./paper { Point, millimeter }
 import ./pencil { Mark, Subject }
 import ./play { Play }
@@ -208,7 +208,7 @@ pub fn judge_hole(game: Play) -> Finding {
   hole = game.course.plan.hole
   guess = pencil.cross(game.marks) else return :not_guessed
   seen = game.rolls[..guess.strokes_seen]
-  if warmth.reaches(seen, guess.start()) or warmth.reaches(seen, hole, margin: hole_radius) {
+  if warmth.reaches(seen, guess.start()) or warmth.has_hole_shown(seen, hole) {
     return :only_traced
   }
 

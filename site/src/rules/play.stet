@@ -5,6 +5,7 @@ import ./layout { ball_fits, ball_radius, hole_radius }
 import ./paper { Point }
 import ./pencil { Mark }
 import ./rolling { Roll, Shot }
+import ./warmth
 
 pub type Play {
   pub readonly course: Course,
@@ -82,6 +83,7 @@ pub fn Play.putt(edit self, shot: Shot) {
 
   if @is_holed() { return }
   @rolls.push(rolling.roll(@course.plan, @ball(), shot))
+  proof warmth.hole_stays_shown(@rolls, @course.plan.hole)
 }
 
 // All the guesses are final once the ball has dropped, since the whole course then shows.
