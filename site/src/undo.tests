@@ -1,6 +1,8 @@
 // Undo in the middle of a gesture.
-import test_tabs { BrowserTab }
+import test_tabs { BrowserTab, css }
+import ./hand { Tool }
 import ./player { drag, hold, look_at, mm, saved_in }
+import ./rules/pencil { Mark }
 
 with test_tabs
 
@@ -51,4 +53,53 @@ test "Undo with the eraser down only puts back what that has rubbed out" {
   tab.press("ctrl+z")
   tab.pointer_up()
   expect are_penciled(tab) == [true, true] and saved_in(tab) == both
+}
+
+// This goes 10 mm to the right from the middle of the sheet, and isn't finished.
+fn begin_gesture(tab: BrowserTab, tool: Tool, is_by_keys: Bool) {
+  if not is_by_keys { return hold(tab, tool.label, [mm(150, 100), mm(160, 100)]) }
+  tab.click(tool.label)
+  tab.press("right")
+  if tool == :putter { return }
+  for key in ["space", "right", "right"] { tab.press(key) }
+}
+
+test "whatever is under way, each Undo goes back just one step" {
+  set_time_limit(180s)
+  (tool, is_by_keys) = (Tool.all[each(0..Tool.all.size)], each(false, true))
+  tab = player.begin()
+  var steps: List<List<Mark>> = [[]]
+  for (drawn_with, path) in [
+    ("Hole", [mm(50, 50), mm(50, 50)]),
+    ("Wall", [mm(155, 80), mm(155, 120)]),
+  ] {
+    drag(tab, drawn_with, path)
+    steps.push(saved_in(tab).marks)
+  }
+
+  // An aim is no step. A cross by keys is one, though it's finished as soon as it's begun.
+  begin_gesture(tab, tool, is_by_keys)
+  if tool == :putter { _ = steps.pop() }
+  for i, marks in reverse steps {
+    if is_by_keys { tab.click("Undo") } else { tab.press("ctrl+z") }
+    if i == steps.size - 1 and not is_by_keys { tab.pointer_up() }
+    expect saved_in(tab).marks == marks and player.strokes(tab) == "0"
+  }
+
+  expect tab.is_disabled("Undo")
+}
+
+test "the Undo button takes a gesture though there's nothing else to undo" {
+  tool = each(Tool.wall, Tool.eraser)
+  tab = player.begin()
+  drag(tab, "Sand", [mm(155, 80), mm(155, 120)])
+  tab.reload()
+  before = saved_in(tab)
+  begin_gesture(tab, tool, true)
+  tab.click("Undo")
+  expect tab.is_disabled("Undo") and look_at(tab, mm(155, 90).point()) == :penciled
+
+  // The gesture has ended, so this begins another and doesn't finish it.
+  tab.press_in(css("#sheet"), "space")
+  expect saved_in(tab) == before
 }
