@@ -31,7 +31,9 @@ Chromium.
   What happens after a bounce is yours to judge.
 - **Guess** between putts, with the Wall, Slope, Sand and Hole pencils. Ruler lines are for
   following arrows, and aren't judged. Erase and Undo work on marks, and never on strokes. Undo goes
-  back no further than the last putt.
+  back 100 steps at most, and no further than the last putt. While a line or a cross is under way it
+  takes only that, and while the eraser is down and has rubbed something out it only puts that back.
+  Either way the gesture ends.
 - **When the ball drops,** the whole sheet warms and your guesses are judged. The ink that you
   charted turns blue, and a good chart earns strokes back.
 - **By keyboard,** the arrows aim or move the pencil, and Space putts or draws. The page's help has

@@ -66,6 +66,15 @@ pub live marks: List<Mark> = match @gesture {
   else => game.hole.marks
 }
 
+// Such a gesture is the latest thing to undo.
+live is_changing_marks = match @gesture {
+  some(:marking(_, _)) => true
+  some(:erasing(_, left)) => left != game.hole.marks
+  some(:pulling(_, _) | :aiming_by_keys(_)) | none => false
+}
+
+pub live can_undo = @is_changing_marks or game.can_undo
+
 pub fn pick_up(chosen: Tool) {
   abandon()
   @tool = chosen
@@ -74,9 +83,9 @@ pub fn pick_up(chosen: Tool) {
 }
 
 pub fn undo() {
+  if not @is_changing_marks { game.undo_mark() }
   abandon()
   @refused = none
-  game.undo_mark()
 }
 
 pub fn face_sheet(is_on_end: Bool) {

@@ -1,5 +1,4 @@
 import icons { Icon }
-import ./game
 import ./hand { Tool }
 
 pub view Toolbar() {
@@ -10,7 +9,7 @@ pub view Toolbar() {
         {tool.label}
       </button>
     }
-    <button disabled={not game.can_undo} on.click={hand.undo()}>
+    <button disabled={not hand.can_undo} on.click={hand.undo()}>
       <Icon name={icons.undo_2}/>
       "Undo"
     </button>
