@@ -18,6 +18,7 @@ const sinking_share = 0.16
 
 pub view SheetOfPaper() {
   var screen: Pen? = none
+  var size_on_page = (0, 0)
   var frame = Frame { width: 0, height: 0 }
   var layers = Browning()
   var needs_fitting = true
@@ -44,10 +45,11 @@ pub view SheetOfPaper() {
 
   // At a new size, a pointer that hasn't moved is somewhere else on the paper.
   fn measure() {
-    pen = @screen else return
-    measured = frame_for(pen.canvas)
-    if measured != @frame { hand.call_off_drag() }
-    @frame = measured
+    canvas = @screen?.canvas else return
+    measured = (canvas.client_width, canvas.client_height)
+    if measured != @size_on_page { hand.call_off_drag() }
+    @size_on_page = measured
+    @frame = frame_for(canvas)
   }
 
   // A release can come before the news that the sheet has changed size, or gone.

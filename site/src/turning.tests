@@ -38,6 +38,14 @@ test "a half turn calls off a drag too, though the sheet keeps its size" {
   expect strokes(tab) == "0"
 }
 
+test "a move to a sharper screen, where the sheet is the same size, doesn't spoil the next putt" {
+  tab = player.begin()
+  tab.resize(1280, 800, pixel_ratio: 2.0)
+  wait(1s)
+  player.putt(tab, gentle)
+  expect strokes(tab) == "1"
+}
+
 test "an aim by keys carries on when the phone turns" {
   tab = player.begin_on_phone()
   tab.press("up")
