@@ -9,17 +9,8 @@ Chromium.
 
     stet run --watch    # serves the page, and prints its address
     stet prove          # proves the claims
-    stet test           # runs the tests, which need Node 22.15 and Chromium
+    stet test --scripts # runs the tests, which need Node 22.15 and Chromium
     stet release        # writes the site to site/dist
-
-## Open question for the owner
-
-- **Should the aim's line feel ink that's still hidden?** Today it doesn't. The ticket asks for the
-  way that the ball will roll, but SPEC.md says that only the ball's past tracks reveal the course.
-  Aiming is free, so a line that felt everything would find each wall, slope, bunker and the hole
-  without a stroke, and they could then be traced for the Chart. So the line takes blank paper to be
-  bare, and a putt that meets something hidden leaves the line there. All seven of the ticket's
-  cases come out as written.
 
 ## How to play
 
@@ -61,6 +52,8 @@ saved round the sheet that's showing goes by it too, and earlier sheets keep the
 ball's center is browned, a wall where the spot that the ball would touch is browned, and the hole
 once any of it has shown. Everywhere else it runs as on bare paper, and it takes no notice of the
 pencil. Even the softest bounce ends it. Each ending is centered where the ball's center will be.
+The line has one look throughout, on blank paper and on browned. The ball's side can clip a hidden
+wall even where the line stays on browned paper.
 
 **The heat sets the pencil.** A stretch of a Wall, Slope or Sand line is set when a later putt
 browns the blank paper that it was drawn on. The cross is set when a putt first shows any of the
@@ -141,7 +134,7 @@ The proofs are in site/src/rules. They all leave three things to the tests:
 **The aim's line is the ball's track, until the ball bounces or meets something hidden.**
 - Only tested, point for point on random courses, along with which ending it has. Page tests read
   the endings back, aiming by mouse, keys and finger.
-- No ending is a promise if the line crosses any blank paper. Even a filled ring can then miss.
+- No ending is a promise if any of the ball would cross blank paper. Even a filled ring can then miss.
 - Only tested: that aiming changes no stroke, mark or score.
 - Measured by hand: a repaint while aiming took about 2 ms after 30 putts, and 12 at worst. That was
   in Chromium on a desktop, and no real phone has been tried.
@@ -192,7 +185,20 @@ The proofs are in site/src/rules. They all leave three things to the tests:
 - Proved: until the ball drops, a putt adds one stroke and starts where the ball lay. After that it
   does nothing. The pencil adds none, and moving to the next sheet keeps the count.
 - Checked by the compiler: the page has just one action that can strike the ball.
-- Only tested: that one gesture is one putt, and an interrupted one is none.
+- Only tested: that one gesture is one putt.
+
+**A drag that's called off adds no stroke, and changes no mark.**
+- Only tested. With each tool, a plain model follows three fingers and the mouse as they come and go
+  at random, while the sheet turns, changes size, goes and comes back. The tests have no pen, and no
+  real phone has been tried.
+
+**The sheet and the key come back whole after a graphics restart.**
+- Only tested. The scripts in test/ crash Chromium's graphics process with the ball at rest, rolling
+  and holed, and compare every canvas with what it would have been.
+- The browser took 20 to 40 ms to tell the page of a crash. A pull that's let go in that time counts.
+
+**Each Undo takes back one thing at most.**
+- Only tested, in the middle of each tool's gesture, by mouse and by keys.
 
 **A reload doesn't take back a putt.**
 - Proved: a saved round comes back exactly, with its strokes, tracks, marks and earlier scores, and

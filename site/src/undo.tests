@@ -103,3 +103,16 @@ test "the Undo button takes a gesture though there's nothing else to undo" {
   tab.press_in(css("#sheet"), "space")
   expect saved_in(tab) == before
 }
+
+test "Undo goes back 100 steps at most" {
+  set_time_limit(180s)
+  tab = player.begin()
+  tab.press("h")
+  for i in 0..102 {
+    for key in [if i < 51 { "shift+right" } else { "shift+down" }, "space"] { tab.press(key) }
+  }
+
+  for _ in 0..100 { tab.press("ctrl+z") }
+  expect tab.is_disabled("Undo")
+  expect saved_in(tab).marks.map(it => it.start()) == [mm(151, 100).point()]
+}
