@@ -136,8 +136,9 @@ The proofs are in site/src/rules. They all leave three things to the tests:
   the endings back, aiming by mouse, keys and finger.
 - No ending is a promise if any of the ball would cross blank paper. Even a filled ring can then miss.
 - Only tested: that aiming changes no stroke, mark or score.
-- Measured by hand: a repaint while aiming took about 2 ms after 30 putts, and 12 at worst. That was
-  in Chromium on a desktop, and no real phone has been tried.
+- Measured by hand: a repaint while aiming took about 2 ms after 30 putts, and 12 at worst. A hole
+  that has only just been missed adds 2 ms, or 7 after 150 putts. That was in Chromium on a desktop,
+  and no real phone has been tried.
 
 **Pencil guesses never affect the ball.**
 - Proved: a shot takes exactly the same track, whatever is penciled first.
